@@ -1,0 +1,23 @@
+# Notes
+
+## Open questions
+- **Should a shrink that's too late stop the order?** If you ask for 50 of 100 when 60 are done, the
+  package says so and leaves the order at 100. It doesn't guess that you'd rather cancel, since a
+  cancellation can't be undone.
+- **Should the maximum allow for corrections?** A performer could correct a report by any amount, so
+  no figure could. The maximum takes the reports so far as right. Work beyond the confirmed order is
+  still counted, and is announced as an overrun.
+- **Does a correction reopen a finished order?** Here it does: if 100 of 100 is corrected to 90, then
+  10 remain, even if a cancellation was too late in between. It never reopens a canceled order.
+- **Can an amendment change more than the quantity?** SPEC.md speaks only of quantities, so a change
+  is a new total or a cancellation.
+
+## Rules that must always hold
+1. My order changes only when the performer confirms the change.
+2. However my unanswered requests turn out, no more gets done than the maximum I was shown, unless I
+   ask for more or I'm told that the performer overran.
+3. Each progress report counts once, however often and in whatever order it arrives.
+4. Canceling or shrinking never erases work that was done.
+5. Every request that I send builds on the last version that the performer accepted.
+6. A change that I've replaced before it was sent is never sent.
+7. I'm told, once, how each of my changes ended, including when it came too late.
