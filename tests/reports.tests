@@ -36,3 +36,59 @@ test "a different report with a used number is refused, and changes nothing" {
   expect order.receive(Report { number, news: :progress(31) }) fails Conflict { number }
   expect order == before
 }
+
+test "a correction replaces a report's amount, and the latest one stands" {
+  var order = Order.new(100)
+  _ = hear(edit order, :progress(30))
+  _ = hear(edit order, :progress(5))
+  expect hear(edit order, :correction(1, 20)) == []
+  expect order.figures().done == 25
+  expect hear(edit order, :correction(1, 0)) == []
+  expect order.figures().done == 5
+
+  expect order.receive(Report { number: 1, news: :progress(30) }) == []
+  expect order.receive(Report { number: 3, news: :correction(1, 20) }) == []
+  expect order.figures().done == 5
+}
+
+test "a correction can arrive before the report that it corrects" {
+  var order = Order.new(100)
+  _ = order.receive(Report { number: 2, news: :correction(1, 20) })
+  expect order.receive(Report { number: 1, news: :progress(30) }) == []
+  expect order.figures().done == 20
+}
+
+test "a correction reopens a finished order" {
+  var order = Order.new(100)
+  _ = hear(edit order, :progress(100))
+  _ = hear(edit order, :correction(1, 90))
+  expect order.figures().remaining == 10
+}
+
+test "a correction of anything but earlier progress is passed over" {
+  var order = Order.new(100)
+  _ = hear(edit order, :progress(30))
+  _ = hear(edit order, :correction(1, 20))
+  report = Report { number: 3, news: :correction(each(2, 3, 4), 7) }
+  expect order.receive(report) == [:unusable(report, :no_such_progress)]
+  expect hear(edit order, :progress(1)) == []
+  expect order.figures().done == 21
+}
+
+test "work beyond the order is counted, and announced once" {
+  var order = Order.new(100)
+  expect hear(edit order, :progress(103)) == [:overrun(3)]
+  expect hear(edit order, :progress(0)) == []
+  expect hear(edit order, :correction(1, 105)) == [:overrun(2)]
+  expect order.figures().done == 105 and order.figures().remaining == 0
+}
+
+test "an amount that's too large to add can still be corrected" {
+  var order = Order.new(100)
+  _ = hear(edit order, :progress(1))
+  report = Report { number: 2, news: :progress(Int.max_value()) }
+  expect order.receive(report) == [:unusable(report, :too_large)]
+  expect order.figures().done == 1
+  expect hear(edit order, :correction(2, 9)) == []
+  expect order.figures().done == 10
+}
