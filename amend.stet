@@ -2,39 +2,68 @@
 
 pub module
 
+import ./core/amendments { Amendments }
+import ./core/events as told
 import ./core/inbox { Inbox }
 import ./core/messages
 import ./core/tally { Tally }
 
 pub type Quantity = messages.Quantity
 pub type ReportNumber = messages.ReportNumber
+pub type RequestId = messages.RequestId
+pub type Version = messages.Version
+pub type Change = messages.Change
+pub type Request = messages.Request
 pub type News = messages.News
 pub type Report = messages.Report
-pub type Flaw = messages.Flaw
+pub type Event = told.Event
+pub type Outcome = told.Outcome
+pub type Flaw = told.Flaw
+pub type Confirmed = amendments.Confirmed
 pub type Conflict = inbox.Conflict
 
-// What a call has to tell its caller.
-pub type Event =
-  // The work done rose by this much more than remained of the confirmed order. It's still counted.
-  | overrun(Quantity)
-  // Later reports are waiting for this one, so ask the performer to send it again.
-  | missing(ReportNumber)
-  // This report made no sense. It's passed over, so that it can't hold up those after it.
-  | unusable(Report, Flaw)
+pub data Figures {
+  // The work that's been reported, after corrections.
+  done: Quantity,
+  // What's left of the order as it's confirmed.
+  remaining: Quantity,
+  // The most that could still be done, however the changes that are under way turn out.
+  possible: Quantity,
+  // The most that could be done in all, which is `done + possible`.
+  maximum: Quantity,
+}
 
-pub data Figures { done: Quantity, remaining: Quantity }
-
-pub type Order { quantity: Quantity, inbox: Inbox, tally: Tally }
+pub type Order { amendments: Amendments, inbox: Inbox, tally: Tally }
 
 // Starts to track an order that the performer has agreed to.
 pub fn Order.new(quantity: Quantity) -> Order {
-  Order { quantity, inbox: Inbox.new(), tally: Tally.new() }
+  Order { amendments: Amendments.new(quantity), inbox: Inbox.new(), tally: Tally.new() }
 }
 
-pub fn Order.figures(self) -> Figures { Figures { done: @tally.done, remaining: @remaining() } }
+pub fn Order.figures(self) -> Figures {
+  done = @tally.done
+  maximum = @amendments.maximum(done)
+  Figures { done, remaining: @amendments.expected(done) - done, possible: maximum - done, maximum }
+}
+
+pub fn Order.confirmed(self) -> Confirmed { @amendments.confirmed }
+
+// The requests to send again after a timeout or a restart, oldest first.
+pub fn Order.unanswered(self) -> [Request] { @amendments.unanswered }
+
+// The change that's waiting for an earlier one to be answered.
+pub fn Order.unsent(self) -> Change? { @amendments.unsent }
 
 // The first report that hasn't arrived. The figures cover all the reports before it.
 pub fn Order.next_report(self) -> ReportNumber { @inbox.next_number() }
+
+// Asks for a change, in place of any that hasn't been sent yet.
+pub fn Order.ask(edit self, change: Change) -> List<Event> {
+  var events = List<Event>()
+  @amendments.queue(change, edit events)
+  @amendments.advance(edit events)
+  events
+}
 
 // Takes in a report. A repeat does nothing, and one that's early waits for those before it.
 pub fn Order.receive(edit self, report: Report) -> List<Event> fails Conflict {
@@ -46,17 +75,18 @@ pub fn Order.receive(edit self, report: Report) -> List<Event> fails Conflict {
   }
 
   if not @inbox.held.is_empty() { events.push(:missing(@next_report())) }
+  @amendments.advance(edit events)
   events
 }
 
 fn Order.apply(edit self, report: Report, edit events: List<Event>) fails Flaw {
-  allowed = @tally.done + @remaining()
+  allowed = @amendments.expected(@tally.done)
   match report.news {
     :progress(amount) => @tally.count(report.number, amount)
     :correction(number, amount) => @tally.correct(number, amount)
+    :accepted(id) => @amendments.accept(id, edit events)
+    :refused(id, reason) => @amendments.refuse(id, reason, edit events)
   }
 
   if @tally.done > allowed { events.push(:overrun(@tally.done - allowed)) }
 }
-
-fn Order.remaining(self) -> Quantity { max(@quantity - @tally.done, 0) }

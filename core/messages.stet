@@ -6,17 +6,23 @@ pub type Quantity = Int where it >= 0
 // The performer numbers an order's reports 1, 2, 3 and so on, in the order that things happened.
 pub type ReportNumber = Int where it >= 1
 
+// The package numbers an order's requests 1, 2, 3 and so on.
+pub type RequestId = Int where it >= 1
+
+// The id of the last request that was accepted, or 0 for the order as it was placed.
+pub type Version = Int where it >= 0
+
+// A resize gives the order's new total, which includes the work that's already done.
+pub type Change = resize(total: Quantity)
+
+pub data Request { id: RequestId, based_on: Version, change: Change }
+
 pub type News =
   // The work done since the last progress report. It isn't a running total.
   | progress(amount: Quantity)
   // What an earlier progress report should have said. An amount of 0 takes that report back.
   | correction(of: ReportNumber, amount: Quantity)
+  | accepted(request: RequestId)
+  | refused(request: RequestId, reason: Text)
 
 pub data Report { number: ReportNumber, news: News }
-
-// Why a report couldn't be used.
-pub type Flaw =
-  // It corrects something other than an earlier progress report.
-  | no_such_progress
-  // The work done would no longer fit in an Int.
-  | too_large

@@ -1,6 +1,7 @@
 // Adds up the work that's been reported.
 
-import ./messages { Flaw, Quantity, ReportNumber }
+import ./events { Flaw }
+import ./messages { Quantity, ReportNumber }
 
 pub type Tally {
   // What each progress report counts for, after any corrections.

@@ -1,0 +1,34 @@
+// What the package tells its caller.
+
+import ./messages { Change, Quantity, Report, ReportNumber, Request }
+
+pub type Event =
+  // Pass this to the performer. It counts as sent from now on.
+  | send(Request)
+  // Each change that's asked for ends just once.
+  | ended(Change, Outcome)
+  // The work done rose by this much more than remained of the confirmed order. It's still counted.
+  | overrun(Quantity)
+  // Later reports are waiting for this one, so ask the performer to send it again.
+  | missing(ReportNumber)
+  // This report made no sense. It's passed over, so that it can't hold up those after it.
+  | unusable(Report, Flaw)
+
+pub type Outcome =
+  | accepted
+  | refused(reason: Text)
+  // A newer change took its place before it was sent.
+  | replaced
+  // It wasn't sent, because the order was already that way.
+  | unneeded
+
+// Why a report couldn't be used.
+pub type Flaw =
+  // It corrects something other than an earlier progress report.
+  | no_such_progress
+  // It answers a request that was never sent.
+  | no_such_request
+  // It accepts a request that had been turned down, or refuses one that had been accepted.
+  | contradicts_answer
+  // The work done would no longer fit in an Int.
+  | too_large
