@@ -61,7 +61,7 @@ pub fn Order.next_report(self) -> ReportNumber { @inbox.next_number() }
 pub fn Order.ask(edit self, change: Change) -> List<Event> {
   var events = List<Event>()
   @amendments.queue(change, edit events)
-  @amendments.advance(edit events)
+  @amendments.advance(@tally.done, @inbox.has_gap(), edit events)
   events
 }
 
@@ -74,8 +74,8 @@ pub fn Order.receive(edit self, report: Report) -> List<Event> fails Conflict {
     @apply(next, edit events) catch flaw { events.push(:unusable(next, flaw)) }
   }
 
-  if not @inbox.held.is_empty() { events.push(:missing(@next_report())) }
-  @amendments.advance(edit events)
+  if @inbox.has_gap() { events.push(:missing(@next_report())) }
+  @amendments.advance(@tally.done, @inbox.has_gap(), edit events)
   events
 }
 
@@ -84,8 +84,8 @@ fn Order.apply(edit self, report: Report, edit events: List<Event>) fails Flaw {
   match report.news {
     :progress(amount) => @tally.count(report.number, amount)
     :correction(number, amount) => @tally.correct(number, amount)
-    :accepted(id) => @amendments.accept(id, edit events)
-    :refused(id, reason) => @amendments.refuse(id, reason, edit events)
+    :accepted(id) => @amendments.accept(id, @tally.done, edit events)
+    :refused(id, reason) => @amendments.refuse(id, reason, @tally.done, edit events)
   }
 
   if @tally.done > allowed { events.push(:overrun(@tally.done - allowed)) }

@@ -1,14 +1,14 @@
 // Takes each change from being asked for, through being sent, to the performer's answer.
 
-import ./events { Event, Flaw }
+import ./events { Event, Flaw, Outcome }
 import ./messages { Change, Quantity, Request, RequestId, Version }
 
 // The order as the performer last confirmed it.
-pub data Confirmed { version: Version, quantity: Quantity }
+pub data Confirmed { version: Version, quantity: Quantity, is_canceled: Bool = false }
 
 pub type Amendments {
   pub readonly confirmed: Confirmed,
-  // Oldest first.
+  // Oldest first. There can be a resize, a cancellation, or a resize and then a cancellation.
   pub readonly unanswered: List<Request> = [],
   // The latest change, while it waits for an earlier one to be answered.
   pub readonly unsent: Change? = none,
@@ -21,18 +21,26 @@ pub fn Amendments.new(quantity: Quantity) -> Amendments {
 }
 
 // The total that the confirmed order comes to.
-pub fn Amendments.expected(self, done: Quantity) -> Quantity { max(@confirmed.quantity, done) }
+pub fn Amendments.expected(self, done: Quantity) -> Quantity {
+  if @confirmed.is_canceled { done } else { max(@confirmed.quantity, done) }
+}
 
-// The largest total that the order could come to. Any request may be accepted or refused, and the
-// performer may finish a version before it reads the next request. The unsent change counts too,
-// since it goes out without the caller doing anything more.
+// The largest total that the order could come to. The unsent change counts too, since it goes out
+// without the caller doing anything more.
 pub fn Amendments.maximum(self, done: Quantity) -> Quantity {
+  most = @maximum_as_sent(done)
+  if @unsent is some(:resize(total)) { max(most, total) } else { most }
+}
+
+// Any request may be accepted or refused, and the performer may finish a version before it reads
+// the next request. So an unanswered shrink or cancellation lowers nothing.
+fn Amendments.maximum_as_sent(self, done: Quantity) -> Quantity {
   var most = @expected(done)
   for request in @unanswered {
-    if request.change is :resize(quantity) { most = max(most, quantity) }
+    if request.change is :resize(total) { most = max(most, total) }
   }
 
-  if @unsent is some(:resize(quantity)) { max(most, quantity) } else { most }
+  most
 }
 
 pub fn Amendments.queue(edit self, change: Change, edit events: List<Event>) {
@@ -41,34 +49,84 @@ pub fn Amendments.queue(edit self, change: Change, edit events: List<Event>) {
 }
 
 // Sends the unsent change, ends it, or leaves it to wait.
-pub fn Amendments.advance(edit self, edit events: List<Event>) {
+pub fn Amendments.advance(edit self, done: Quantity, has_gap: Bool, edit events: List<Event>) {
   change = @unsent else return
-
-  // Until the last request is answered, nobody knows which version the next should build on.
-  if not @unanswered.is_empty() { return }
-
-  @unsent = none
-  if change == :resize(@confirmed.quantity) {
-    events.push(:ended(change, :unneeded))
-  } else {
+  if @outcome_without_sending(change, done, has_gap) is some(outcome) {
+    @unsent = none
+    events.push(:ended(change, outcome))
+  } else if @can_send(change) {
+    @unsent = none
     @send(change, edit events)
   }
 }
 
-pub fn Amendments.accept(edit self, id: RequestId, edit events: List<Event>) fails Flaw {
+fn Amendments.outcome_without_sending(
+  self,
+  change: Change,
+  done: Quantity,
+  has_gap: Bool,
+) -> Outcome? {
+  if @confirmed.is_canceled {
+    return if change is :cancel { :unneeded } else { :too_late }
+  }
+
+  // A missing report may be a correction, so while there's a gap the performer has to judge.
+  if not has_gap and @is_too_late(change, done) { return :too_late }
+  if @unanswered.is_empty() and change == :resize(@confirmed.quantity) { return :unneeded }
+  none
+}
+
+fn Amendments.is_too_late(self, change: Change, done: Quantity) -> Bool {
+  match change {
+    :resize(total) => total < done
+    :cancel => @maximum_as_sent(done) == done
+  }
+}
+
+fn Amendments.can_send(self, change: Change) -> Bool {
+  match change {
+    // Until the last request is answered, nobody knows which version this should build on.
+    :resize(_) => @unanswered.is_empty()
+    // Work goes on while a cancellation waits, so it doesn't wait for a resize to be answered.
+    :cancel => not @unanswered.any(request => request.change is :cancel)
+  }
+}
+
+pub fn Amendments.accept(edit self, id: RequestId, done: Quantity, edit events: List<Event>)
+    fails Flaw {
   request = @close(id, is_accepted: true) else return
   @confirmed.version = id
   match request.change {
-    :resize(quantity) => @confirmed.quantity = quantity
+    :resize(total) => {
+      @confirmed.quantity = total
+      outcome: Outcome = if done > total { :overshot(done - total) } else { :accepted }
+      events.push(:ended(request.change, outcome))
+    }
+    :cancel => {
+      @confirmed.is_canceled = true
+      events.push(:ended(:cancel, :accepted))
+      for overtaken in @unanswered { events.push(:ended(overtaken.change, :too_late)) }
+      @unanswered.clear()
+    }
   }
-
-  events.push(:ended(request.change, :accepted))
 }
 
-pub fn Amendments.refuse(edit self, id: RequestId, reason: Str, edit events: List<Event>)
-    fails Flaw {
+pub fn Amendments.refuse(
+  edit self,
+  id: RequestId,
+  reason: Str,
+  done: Quantity,
+  edit events: List<Event>,
+) fails Flaw {
   request = @close(id, is_accepted: false) else return
-  events.push(:ended(request.change, :refused(reason)))
+  if @is_too_late(request.change, done) {
+    events.push(:ended(request.change, :too_late))
+  } else if request.based_on != @confirmed.version {
+    // This is a cancellation that crossed a resize's acceptance, and so named an old version.
+    @send(request.change, edit events)
+  } else {
+    events.push(:ended(request.change, :refused(reason)))
+  }
 }
 
 fn Amendments.send(edit self, change: Change, edit events: List<Event>) {

@@ -16,7 +16,11 @@ pub type Event =
 
 pub type Outcome =
   | accepted
+  // It was accepted, but this much more than the new total had been done by then.
+  | overshot(Quantity)
   | refused(reason: Text)
+  // The work had passed the new total, or nothing was left to cancel, or the order was canceled.
+  | too_late
   // A newer change took its place before it was sent.
   | replaced
   // It wasn't sent, because the order was already that way.

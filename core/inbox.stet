@@ -22,6 +22,8 @@ pub fn Inbox.new() -> Inbox { Inbox {} }
 
 pub fn Inbox.next_number(self) -> ReportNumber { @taken.size + 1 }
 
+pub fn Inbox.has_gap(self) -> Bool { not @held.is_empty() }
+
 // Holds a report until its turn. Returns false if it has arrived before.
 pub fn Inbox.add(edit self, report: Report) -> Bool fails Conflict {
   if (@taken.get(report.number - 1) else @held.get(report.number)) is some(known) {

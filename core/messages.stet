@@ -12,8 +12,9 @@ pub type RequestId = Int where it >= 1
 // The id of the last request that was accepted, or 0 for the order as it was placed.
 pub type Version = Int where it >= 0
 
-// A resize gives the order's new total, which includes the work that's already done.
-pub type Change = resize(total: Quantity)
+// A resize gives the order's new total, which includes the work that's already done. A
+// cancellation stops whatever is left, for good.
+pub type Change = resize(total: Quantity) | cancel
 
 pub data Request { id: RequestId, based_on: Version, change: Change }
 
