@@ -1,0 +1,236 @@
+// Races an Order against a performer, over links that lose, repeat and reorder messages. The
+// performer keeps its own books, and shares no code with the package.
+
+import amend { Change, Confirmed, Event, News, Order, Report, Request }
+
+// The numbers are small, so that the work often meets or passes a new total.
+type Small = Int where 0 <= it <= 6
+
+type Step =
+  | resize(Small)
+  | cancel
+  | work(Small)
+  | recount(pick: Small, amount: Small)
+  | read_request(pick: Small, is_willing: Bool)
+  | read_any_report(pick: Small)
+  | read_next_report
+
+type Performer {
+  quantity: Int,
+  version: Int = 0,
+  is_canceled: Bool = false,
+  batches: List<Batch> = [],
+  answers: Map<Int, News> = Map(),
+  reports: List<Report> = [],
+  // How things stood after each report.
+  books: List<Books> = [],
+}
+
+data Batch { report: Int, amount: Int }
+data Books { confirmed: Confirmed, done: Int, left: Int }
+
+fn Performer.done(self) -> Int { @batches.sum(batch => batch.amount) }
+
+fn Performer.left(self) -> Int {
+  if @is_canceled { 0 } else { max(@quantity - @done(), 0) }
+}
+
+fn Performer.report(edit self, news: News) {
+  @reports.push(Report { number: @reports.size + 1, news })
+  confirmed = Confirmed { version: @version, quantity: @quantity, is_canceled: @is_canceled }
+  @books.push(Books { confirmed, done: @done(), left: @left() })
+}
+
+fn Performer.work(edit self, wanted: Int) {
+  amount = min(wanted, @left())
+  @batches.push(Batch { report: @reports.size + 1, amount })
+  @report(:progress(amount))
+}
+
+fn Performer.recount(edit self, pick: Int, wanted: Int) {
+  at = from_end(@batches.size, pick) else return
+  amount = min(wanted, @batches[at].amount + @left())
+  @batches[at].amount = amount
+  @report(:correction(@batches[at].report, amount))
+}
+
+fn Performer.read(edit self, request: Request, is_willing: Bool) {
+  if not @answers.has(request.id) {
+    if is_willing and not @is_canceled and request.based_on == @version {
+      @version = request.id
+      match request.change {
+        :resize(total) => @quantity = total
+        :cancel => @is_canceled = true
+      }
+
+      @answers[request.id] = :accepted(request.id)
+    } else {
+      @answers[request.id] = :refused(request.id, "no")
+    }
+  }
+
+  @report(@answers[request.id])
+}
+
+fn from_end(size: Int, pick: Int) -> Int? {
+  if size == 0 { none } else { size - 1 - pick % size }
+}
+
+type Race {
+  order: Order,
+  performer: Performer,
+  requests: List<Request> = [],
+  // The changes that have been asked for and haven't ended, and the latest that was asked for.
+  open: List<Change> = [],
+  latest: Change? = none,
+  // The lowest maximum that's been shown since the customer last asked for more.
+  promised: Int,
+}
+
+fn Race.new(quantity: Int) -> Race {
+  var performer = Performer { quantity }
+  performer.work(0)
+  var race = Race { order: Order.new(quantity), performer, promised: quantity }
+  race.run(:read_next_report)
+  race
+}
+
+fn Race.run(edit self, step: Step) {
+  match step {
+    :resize(total) => {
+      @promised = max(@promised, total)
+      @ask(:resize(total))
+    }
+    :cancel => @ask(:cancel)
+    :work(amount) => @performer.work(amount)
+    :recount(pick, amount) => @performer.recount(pick, amount)
+    :read_request(pick, is_willing) => if from_end(@requests.size, pick) is some(at) {
+      @performer.read(@requests[at], is_willing)
+    }
+    :read_any_report(pick) => if from_end(@performer.reports.size, pick) is some(at) {
+      @handle(@order.receive(@performer.reports[at]))
+    }
+    :read_next_report => if @performer.reports.get(@order.next_report() - 1) is some(report) {
+      @handle(@order.receive(report))
+    }
+  }
+
+  @check_figures()
+}
+
+fn Race.ask(edit self, change: Change) {
+  @open.push(change)
+  @latest = change
+  @handle(@order.ask(change))
+}
+
+fn Race.handle(edit self, events: [Event]) {
+  for event in events {
+    match event {
+      :send(request) => {
+        expect request.id == @requests.size + 1
+        expect request.based_on == @order.confirmed().version
+        expect @open.has(request.change)
+        expect request.change == @latest or @is_second_try(request)
+        @requests.push(request)
+      }
+      :ended(change, _) => _ = @open.remove(@open.find(change) else panic("{change} ended twice"))
+      :missing(number) => expect number == @order.next_report()
+      :overrun(_) | :unusable(_, _) => panic("an honest performer caused {event}")
+    }
+  }
+}
+
+fn Race.is_second_try(self, request: Request) -> Bool {
+  request.change is :cancel
+    and @requests.last() is some(first)
+    and first.change is :cancel
+    and first.based_on < request.based_on
+}
+
+fn Race.check_figures(edit self) {
+  figures = @order.figures()
+  books = @performer.books[@order.next_report() - 2]
+  expect Books { confirmed: @order.confirmed(), done: figures.done, left: figures.remaining }
+    == books
+  expect figures.done + figures.possible == figures.maximum
+
+  expect figures.maximum <= @promised
+  @promised = figures.maximum
+  expect @performer.done() + @performer.left() <= @promised
+}
+
+// Mends the links, and lets everything through.
+fn Race.settle(edit self, is_willing: Bool) {
+  loop {
+    while @order.next_report() <= @performer.reports.size { @run(:read_next_report) }
+    request = @order.unanswered().first() else return
+    @performer.read(request, is_willing)
+  }
+}
+
+// Tries every way that the performer could go on, and returns the most work that any gets done.
+fn most_by_search(order: Order) -> Int {
+  figures = order.figures()
+  var options = List<News>(), most = figures.done
+  if figures.remaining > 0 { options.push(:progress(figures.remaining)) }
+  for request in order.unanswered() {
+    options.push(:accepted(request.id))
+    options.push(:refused(request.id, "no"))
+  }
+
+  for news in options {
+    var next = copy order
+    _ = next.receive(Report { number: next.next_report(), news })
+    most = max(most, most_by_search(next))
+  }
+
+  most
+}
+
+test "the figures match the performer's, and every change ends once" (
+  quantity: Small,
+  steps: List<Step>,
+  is_willing: Bool,
+) {
+  var race = Race.new(quantity)
+  for step in steps { race.run(step) }
+  race.settle(is_willing)
+  expect race.open.is_empty() and race.order.unsent() is none
+  expect race.order.figures().done == race.performer.done()
+  expect race.order.figures().possible == race.performer.left()
+}
+
+test "some outcome reaches the maximum, and none passes it" (quantity: Small, steps: List<Step>) {
+  var race = Race.new(quantity)
+  for step in steps {
+    // The search makes up its own reports, so none of the performer's may be left waiting.
+    race.run(if step is :read_any_report(_) { :read_next_report } else { step })
+    expect race.order.figures().maximum == most_by_search(race.order)
+  }
+}
+
+test "a willing performer ends up with the last change, unless it was too late" (
+  steps: List<Step>,
+  total: Small,
+  is_cancel: Bool,
+) {
+  var race = Race.new(6)
+  for step in steps {
+    // Here nothing is refused without cause, and no work is taken back after it has been judged.
+    match step {
+      :read_request(pick, _) => race.run(:read_request(pick, is_willing: true))
+      :recount(_, _) => {}
+      else => race.run(step)
+    }
+  }
+
+  race.run(if is_cancel { :cancel } else { :resize(total) })
+  race.settle(is_willing: true)
+  performer = race.performer
+  if is_cancel {
+    expect performer.left() == 0
+  } else {
+    expect performer.quantity == total or performer.done() > total or performer.is_canceled
+  }
+}
