@@ -41,6 +41,20 @@ pub fn Order.new(quantity: Quantity) -> Order {
 }
 
 pub fn Order.figures(self) -> Figures {
+  claim result.done + result.possible == result.maximum and result.remaining <= result.possible
+  claim result.remaining
+    == if @confirmed().is_canceled { 0 } else { max(@confirmed().quantity - result.done, 0) }
+
+  // The maximum covers every total that's been asked for, and is no higher than it has to be.
+  claim every request in @unanswered() {
+    if request.change is :resize(total) { total <= result.maximum }
+  }
+
+  claim if @unsent() is some(:resize(total)) { total <= result.maximum }
+  claim result.possible == result.remaining
+    or @unsent() == :resize(result.maximum)
+    or any request in @unanswered() { request.change == :resize(result.maximum) }
+
   done = @tally.done
   maximum = @amendments.maximum(done)
   Figures { done, remaining: @amendments.expected(done) - done, possible: maximum - done, maximum }
@@ -59,6 +73,11 @@ pub fn Order.next_report(self) -> ReportNumber { @inbox.next_number() }
 
 // Asks for a change, in place of any that hasn't been sent yet.
 pub fn Order.ask(edit self, change: Change) -> List<Event> {
+  // Asking changes nothing that's confirmed or done.
+  claim @confirmed() == (old self).confirmed() and @figures().done == (old self).figures().done
+
+  claim @figures().maximum <= (old self).figures().maximum or change == :resize(@figures().maximum)
+
   var events = List<Event>()
   @amendments.queue(change, edit events)
   @amendments.advance(@tally.done, @inbox.has_gap(), edit events)
@@ -67,10 +86,17 @@ pub fn Order.ask(edit self, change: Change) -> List<Event> {
 
 // Takes in a report. A repeat does nothing, and one that's early waits for those before it.
 pub fn Order.receive(edit self, report: Report) -> List<Event> fails Conflict {
+  claim if fails { identical(self, old self) }
+  claim if succeeds {
+    @figures().maximum <= (old self).figures().maximum + overrun_in(result)
+  }
+
   var events = List<Event>()
   if not @inbox.add(report) { return events }
 
   while @inbox.take_next() is some(next) {
+    invariant @figures().maximum <= (old self).figures().maximum + overrun_in(events)
+
     @apply(next, edit events) catch flaw { events.push(:unusable(next, flaw)) }
   }
 
@@ -80,6 +106,12 @@ pub fn Order.receive(edit self, report: Report) -> List<Event> fails Conflict {
 }
 
 fn Order.apply(edit self, report: Report, edit events: List<Event>) fails Flaw {
+  // An overrun is just the work beyond what was confirmed, and nothing else raises the maximum.
+  spec before = (old self).figures()
+  claim overrun_in(events)
+    == overrun_in(old events) + max(@figures().done - before.done - before.remaining, 0)
+  claim @figures().maximum - before.maximum <= overrun_in(events) - overrun_in(old events)
+
   allowed = @amendments.expected(@tally.done)
   match report.news {
     :progress(amount) => @tally.count(report.number, amount)
@@ -89,4 +121,10 @@ fn Order.apply(edit self, report: Report, edit events: List<Event>) fails Flaw {
   }
 
   if @tally.done > allowed { events.push(:overrun(@tally.done - allowed)) }
+}
+
+// The claims are written in these terms.
+
+pub spec fn overrun_in(events: [Event]) -> Int {
+  events.sum(event => if event is :overrun(excess) { excess } else { 0 })
 }

@@ -15,6 +15,21 @@ pub type Amendments {
   // An entry for each request that's been sent, to check a repeated answer against.
   was_accepted: List<Bool> = [],
 }
+  claim @unanswered.size <= 2
+  claim if @unanswered.size == 2 {
+    @unanswered[0].change is :resize(_)
+      and @unanswered[1].change is :cancel
+      and @unanswered[0].id < @unanswered[1].id
+  }
+
+  claim if @confirmed.is_canceled { @unanswered.is_empty() }
+  claim every request in @unanswered { @confirmed.version < request.id <= @was_accepted.size }
+  claim @confirmed.version <= @was_accepted.size
+
+  // The version can't move while a resize is on its way.
+  claim every request in @unanswered {
+    request.change is :cancel or request.based_on == @confirmed.version
+  }
 
 pub fn Amendments.new(quantity: Quantity) -> Amendments {
   Amendments { confirmed: Confirmed { version: 0, quantity } }
@@ -130,6 +145,8 @@ pub fn Amendments.refuse(
 }
 
 fn Amendments.send(edit self, change: Change, edit events: List<Event>) {
+  proved require @can_send(change) and not @confirmed.is_canceled
+
   @was_accepted.push(false)
   request = Request { id: @was_accepted.size, based_on: @confirmed.version, change }
   @unanswered.push(request)
