@@ -2,6 +2,8 @@
 
 pub module
 
+must not panic
+
 import ./core/amendments { Amendments }
 import ./core/events as told
 import ./core/inbox { Inbox }
@@ -34,13 +36,18 @@ pub data Figures {
 }
 
 pub type Order { amendments: Amendments, inbox: Inbox, tally: Tally }
+  claim every number, _ in @tally.amounts { number <= @inbox.taken.size }
 
 // Starts to track an order that the performer has agreed to.
 pub fn Order.new(quantity: Quantity) -> Order {
+  claim result.is_counted_right()
+  claim every number: ReportNumber { result.inbox.heard(number) is none }
+
   Order { amendments: Amendments.new(quantity), inbox: Inbox.new(), tally: Tally.new() }
 }
 
 pub fn Order.figures(self) -> Figures {
+  claim result.done == @tally.done
   claim result.done + result.possible == result.maximum and result.remaining <= result.possible
   claim result.remaining
     == if @confirmed().is_canceled { 0 } else { max(@confirmed().quantity - result.done, 0) }
@@ -74,7 +81,8 @@ pub fn Order.next_report(self) -> ReportNumber { @inbox.next_number() }
 // Asks for a change, in place of any that hasn't been sent yet.
 pub fn Order.ask(edit self, change: Change) -> List<Event> {
   // Asking changes nothing that's confirmed or done.
-  claim @confirmed() == (old self).confirmed() and @figures().done == (old self).figures().done
+  claim @confirmed() == (old self).confirmed()
+  claim identical(@tally, old @tally) and identical(@inbox, old @inbox)
 
   claim @figures().maximum <= (old self).figures().maximum or change == :resize(@figures().maximum)
 
@@ -86,7 +94,23 @@ pub fn Order.ask(edit self, change: Change) -> List<Event> {
 
 // Takes in a report. A repeat does nothing, and one that's early waits for those before it.
 pub fn Order.receive(edit self, report: Report) -> List<Event> fails Conflict {
-  claim if fails { identical(self, old self) }
+  // Each report is kept under its own number, and only the first copy has any effect.
+  spec known = (old @inbox).heard(report.number)
+  claim fails == (known is some(news) and news != report.news)
+  claim if known is not none { identical(self, old self) and (fails or result.is_empty()) }
+  claim if succeeds { @inbox.heard(report.number) == report.news }
+  claim every other: ReportNumber {
+    other == report.number or @inbox.heard(other) == (old @inbox).heard(other)
+  }
+
+  // Every report up to the first that's missing has been counted.
+  claim if known is none { @inbox.heard(@next_report()) is none }
+  claim if (old self).is_counted_right() { @is_counted_right() }
+
+  // Only a correction can lower the work done.
+  claim @tally.done >= old @tally.done
+    or @inbox.taken[(old @inbox.taken.size)..].any(news => news is :correction(_, _))
+
   claim if succeeds {
     @figures().maximum <= (old self).figures().maximum + overrun_in(result)
   }
@@ -95,6 +119,8 @@ pub fn Order.receive(edit self, report: Report) -> List<Event> fails Conflict {
   if not @inbox.add(report) { return events }
 
   while @inbox.take_next() is some(next) {
+    decreases @inbox.held.size
+    invariant if (old self).is_counted_right() { @is_counted_right() }
     invariant @figures().maximum <= (old self).figures().maximum + overrun_in(events)
 
     @apply(next, edit events) catch flaw { events.push(:unusable(next, flaw)) }
@@ -106,6 +132,12 @@ pub fn Order.receive(edit self, report: Report) -> List<Event> fails Conflict {
 }
 
 fn Order.apply(edit self, report: Report, edit events: List<Event>) fails Flaw {
+  proved require report.number == @inbox.taken.size and report.news == @inbox.taken.last()
+  proved require not @tally.amounts.has(report.number)
+
+  claim identical(@inbox, old @inbox)
+  claim if (old @tally).matches(@inbox.taken[..report.number - 1]) { @is_counted_right() }
+
   // An overrun is just the work beyond what was confirmed, and nothing else raises the maximum.
   spec before = (old self).figures()
   claim overrun_in(events)
@@ -128,3 +160,5 @@ fn Order.apply(edit self, report: Report, edit events: List<Event>) fails Flaw {
 pub spec fn overrun_in(events: [Event]) -> Int {
   events.sum(event => if event is :overrun(excess) { excess } else { 0 })
 }
+
+pub spec fn Order.is_counted_right(self) -> Bool { @tally.matches(@inbox.taken) }

@@ -8,6 +8,7 @@ pub type Inbox {
   // Reports that have arrived and haven't had their turn.
   pub readonly held: Map<ReportNumber, News> = Map(),
 }
+  claim every number, _ in @held { number > @taken.size }
 
 // Two different reports had the same number.
 pub data Conflict { number: ReportNumber }
@@ -41,4 +42,9 @@ pub fn Inbox.take_next(edit self) -> Report? {
   news = try @held.swap_remove(number)
   @taken.push(news)
   Report { number, news }
+}
+
+// What the report with this number said, if it has arrived.
+pub spec fn Inbox.heard(self, number: ReportNumber) -> News? {
+  if number <= @taken.size { @taken[number - 1] } else { @held.get(number) }
 }

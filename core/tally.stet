@@ -1,13 +1,14 @@
 // Adds up the work that's been reported.
 
 import ./events { Flaw }
-import ./messages { Quantity, ReportNumber }
+import ./messages { News, Quantity, ReportNumber }
 
 pub type Tally {
   // What each progress report counts for, after any corrections.
   pub readonly amounts: Map<ReportNumber, Quantity> = Map(),
   pub readonly done: Quantity = 0,
 }
+  claim @done == @amounts.values().sum()
 
 pub fn Tally.new() -> Tally { Tally {} }
 
@@ -23,4 +24,42 @@ pub fn Tally.correct(edit self, number: ReportNumber, amount: Quantity) fails Fl
   before = @amounts.get(number) else fail :no_such_progress
   @done = (@done - before).checked_add(amount) else fail :too_large
   @amounts[number] = amount
+}
+
+// What the tally ought to be, worked out from the performer's whole sequence of reports.
+
+// What a progress report counts for, which is the last amount that the performer gave for it.
+pub spec fn last_amount(sequence: [News], number: Int) -> Int? {
+  claim if number > sequence.size { result is none }
+
+  last = sequence.last() else return none
+  before = last_amount(sequence[..sequence.size - 1], number)
+  match last {
+    :progress(amount) if number == sequence.size => amount
+    :correction(of, amount) if of == number and before is not none => amount
+    else => before
+  }
+}
+
+pub spec fn work_in(sequence: [News]) -> Int {
+  last = sequence.last() else return 0
+  earlier = sequence[..sequence.size - 1]
+  work_in(earlier) + match last {
+    :progress(amount) => amount
+    :correction(of, amount) => amount - (last_amount(earlier, of) else amount)
+    :accepted(_) | :refused(_, _) => 0
+  }
+}
+
+// Whether the work done fits in an Int after each of the reports.
+pub spec fn always_fits(sequence: [News]) -> Bool {
+  sequence.size == 0
+    or (always_fits(sequence[..sequence.size - 1]) and work_in(sequence) <= Int.max_value())
+}
+
+pub spec fn Tally.matches(self, sequence: [News]) -> Bool {
+  if always_fits(sequence) {
+    @done == work_in(sequence)
+      and every number: ReportNumber { @amounts.get(number) == last_amount(sequence, number) }
+  }
 }
