@@ -86,6 +86,31 @@ pub fn Order.ask(edit self, change: Change) -> List<Event> {
 
   claim @figures().maximum <= (old self).figures().maximum or change == :resize(@figures().maximum)
 
+  // Only the newest change is sent or kept to send.
+  claim @unsent() is none or @unsent() == change
+  claim every event in result {
+    if event is :send(request) {
+      request.change == change and request.based_on == @confirmed().version
+    }
+  }
+
+  // With nothing in its way, a change that would make a difference goes out at once.
+  spec before = (old self).figures()
+  spec makes_sense = match change {
+    :resize(total) => total >= before.done and total != (old self).confirmed().quantity
+    :cancel => before.remaining > 0
+  }
+
+  claim if makes_sense and (old self).unanswered().is_empty() and not @confirmed().is_canceled {
+    result.last() is some(:send(_))
+  }
+
+  // The change is either under way or has ended, and no other is lost or ends twice.
+  claim every other: Change {
+    @amendments.accounts_for(other, result)
+      == (old @amendments).accounts_for(other, []) + if other == change { 1 } else { 0 }
+  }
+
   var events = List<Event>()
   @amendments.queue(change, edit events)
   @amendments.advance(@tally.done, @inbox.has_gap(), edit events)
@@ -115,11 +140,49 @@ pub fn Order.receive(edit self, report: Report) -> List<Event> fails Conflict {
     @figures().maximum <= (old self).figures().maximum + overrun_in(result)
   }
 
+  // What's confirmed changes only by an acceptance.
+  claim @confirmed() == (old self).confirmed()
+    or @inbox.taken[(old @inbox.taken.size)..].has(:accepted(@confirmed().version))
+
+  // A report sets off only the change that was waiting, or a second try at a cancellation.
+  claim @unsent() is none or @unsent() == (old self).unsent()
+  claim if succeeds {
+    every event in result {
+      if event is :send(request) {
+        request.change == (old self).unsent()
+          or (request.change is :cancel and (old @amendments).is_canceling())
+      }
+    }
+  }
+
+  // No change is lost or ends twice, and none waits unless a request is unanswered.
+  claim if succeeds {
+    every change: Change {
+      @amendments.accounts_for(change, result) == (old @amendments).accounts_for(change, [])
+    }
+  }
+
+  claim if known is none and @unanswered().is_empty() { @unsent() is none }
+
   var events = List<Event>()
   if not @inbox.add(report) { return events }
 
   while @inbox.take_next() is some(next) {
     decreases @inbox.held.size
+    invariant @confirmed() == (old self).confirmed()
+      or @inbox.taken[(old @inbox.taken.size)..].has(:accepted(@confirmed().version))
+    invariant @unsent() == (old self).unsent()
+    invariant (old @amendments).is_canceling() or not @amendments.is_canceling()
+    invariant every event in events {
+      if event is :send(request) {
+        request.change is :cancel and (old @amendments).is_canceling()
+      }
+    }
+
+    invariant every change: Change {
+      @amendments.accounts_for(change, events) == (old @amendments).accounts_for(change, [])
+    }
+
     invariant if (old self).is_counted_right() { @is_counted_right() }
     invariant @figures().maximum <= (old self).figures().maximum + overrun_in(events)
 
@@ -137,6 +200,34 @@ fn Order.apply(edit self, report: Report, edit events: List<Event>) fails Flaw {
 
   claim identical(@inbox, old @inbox)
   claim if (old @tally).matches(@inbox.taken[..report.number - 1]) { @is_counted_right() }
+
+  // Nothing changes what's confirmed but the acceptance of an unanswered request, which always
+  // does.
+  claim @confirmed() == (old self).confirmed()
+    or (old self).unanswered().any(request => report.news == :accepted(request.id))
+  claim every request in (old self).unanswered() {
+    if report.news == :accepted(request.id) {
+      @confirmed() == match request.change {
+        :resize(total) => Confirmed { version: request.id, quantity: total }
+        :cancel => Confirmed { ..(old self).confirmed(), version: request.id, is_canceled: true }
+      }
+    }
+  }
+
+  claim @unsent() == (old self).unsent()
+  claim (old @amendments).is_canceling() or not @amendments.is_canceling()
+  claim every change: Change {
+    @amendments.accounts_for(change, events) == (old @amendments).accounts_for(change, old events)
+  }
+
+  claim events.starts_with(old events)
+  claim every event in events[(old events.size)..] {
+    if event is :send(request) {
+      request.change is :cancel
+        and (old @amendments).is_canceling()
+        and request.based_on == @confirmed().version
+    }
+  }
 
   // An overrun is just the work beyond what was confirmed, and nothing else raises the maximum.
   spec before = (old self).figures()

@@ -58,6 +58,10 @@ fn Amendments.maximum_as_sent(self, done: Quantity) -> Quantity {
   most
 }
 
+pub fn Amendments.is_canceling(self) -> Bool {
+  @unanswered.any(request => request.change is :cancel)
+}
+
 pub fn Amendments.queue(edit self, change: Change, edit events: List<Event>) {
   if @unsent is some(older) { events.push(:ended(older, :replaced)) }
   @unsent = change
@@ -65,6 +69,17 @@ pub fn Amendments.queue(edit self, change: Change, edit events: List<Event>) {
 
 // Sends the unsent change, ends it, or leaves it to wait.
 pub fn Amendments.advance(edit self, done: Quantity, has_gap: Bool, edit events: List<Event>) {
+  claim every other: Change {
+    @accounts_for(other, events) == (old self).accounts_for(other, old events)
+  }
+
+  claim events.starts_with(old events)
+  claim every event in events[(old events.size)..] {
+    if event is :send(request) {
+      request.change == old @unsent and request.based_on == @confirmed.version
+    }
+  }
+
   change = @unsent else return
   if @outcome_without_sending(change, done, has_gap) is some(outcome) {
     @unsent = none
@@ -103,12 +118,16 @@ fn Amendments.can_send(self, change: Change) -> Bool {
     // Until the last request is answered, nobody knows which version this should build on.
     :resize(_) => @unanswered.is_empty()
     // Work goes on while a cancellation waits, so it doesn't wait for a resize to be answered.
-    :cancel => not @unanswered.any(request => request.change is :cancel)
+    :cancel => not @is_canceling()
   }
 }
 
 pub fn Amendments.accept(edit self, id: RequestId, done: Quantity, edit events: List<Event>)
     fails Flaw {
+  claim every other: Change {
+    @accounts_for(other, events) == (old self).accounts_for(other, old events)
+  }
+
   request = @close(id, is_accepted: true) else return
   @confirmed.version = id
   match request.change {
@@ -120,8 +139,7 @@ pub fn Amendments.accept(edit self, id: RequestId, done: Quantity, edit events: 
     :cancel => {
       @confirmed.is_canceled = true
       events.push(:ended(:cancel, :accepted))
-      for overtaken in @unanswered { events.push(:ended(overtaken.change, :too_late)) }
-      @unanswered.clear()
+      if @unanswered.pop() is some(overtaken) { events.push(:ended(overtaken.change, :too_late)) }
     }
   }
 }
@@ -133,6 +151,10 @@ pub fn Amendments.refuse(
   done: Quantity,
   edit events: List<Event>,
 ) fails Flaw {
+  claim every other: Change {
+    @accounts_for(other, events) == (old self).accounts_for(other, old events)
+  }
+
   request = @close(id, is_accepted: false) else return
   if @is_too_late(request.change, done) {
     events.push(:ended(request.change, :too_late))
@@ -164,4 +186,11 @@ fn Amendments.close(edit self, id: RequestId, is_accepted: Bool) -> Request? fai
 
   if @was_accepted[id - 1] != is_accepted { fail :contradicts_answer }
   none
+}
+
+// How many times a change is unsent, unanswered, or ended by one of the events.
+pub spec fn Amendments.accounts_for(self, change: Change, events: [Event]) -> Int {
+  (if @unsent == change { 1 } else { 0 })
+    + @unanswered.count(request => request.change == change)
+    + events.count(event => event is :ended(ended, _) and ended == change)
 }
