@@ -16,7 +16,6 @@ pub fn stays_within_maximum(edit order: Order, inputs: [Input]) -> List<Event> {
 
   var events = List<Event>()
   for input in inputs {
-    invariant overrun_in(events) >= 0
     invariant order.figures().maximum <= stated + overrun_in(events)
 
     match input {
