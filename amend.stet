@@ -4,6 +4,7 @@ pub module
 
 must not panic
 
+import json { Json }
 import ./core/amendments { Amendments }
 import ./core/events as told
 import ./core/inbox { Inbox }
@@ -37,6 +38,9 @@ pub data Figures {
 
 pub type Order { amendments: Amendments, inbox: Inbox, tally: Tally }
   claim every number, _ in @tally.amounts { number <= @inbox.taken.size }
+
+// An order can outlast the program that tracks it. Reading one back tests its parts' claims.
+pub Order is Json
 
 // Starts to track an order that the performer has agreed to.
 pub fn Order.new(quantity: Quantity) -> Order {

@@ -1,5 +1,6 @@
 // Takes each change from being asked for, through being sent, to the performer's answer.
 
+import json { Json }
 import ./events { Event, Flaw, Outcome }
 import ./messages { Change, Quantity, Request, RequestId, Version }
 
@@ -9,11 +10,11 @@ pub data Confirmed { version: Version, quantity: Quantity, is_canceled: Bool = f
 pub type Amendments {
   pub readonly confirmed: Confirmed,
   // Oldest first. There can be a resize, a cancellation, or a resize and then a cancellation.
-  pub readonly unanswered: List<Request> = [],
+  pub readonly unanswered: List<Request>,
   // The latest change, while it waits for an earlier one to be answered.
-  pub readonly unsent: Change? = none,
+  pub readonly unsent: Change?,
   // An entry for each request that's been sent, to check a repeated answer against.
-  was_accepted: List<Bool> = [],
+  was_accepted: List<Bool>,
 }
   claim @unanswered.size <= 2
   claim if @unanswered.size == 2 {
@@ -31,8 +32,11 @@ pub type Amendments {
     request.change is :cancel or request.based_on == @confirmed.version
   }
 
+pub Amendments is Json
+
 pub fn Amendments.new(quantity: Quantity) -> Amendments {
-  Amendments { confirmed: Confirmed { version: 0, quantity } }
+  confirmed = Confirmed { version: 0, quantity }
+  Amendments { confirmed, unanswered: [], unsent: none, was_accepted: [] }
 }
 
 // The total that the confirmed order comes to.

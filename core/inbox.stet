@@ -1,14 +1,17 @@
 // Turns reports that arrive late, twice or out of order into the sequence that the performer wrote.
 
+import json { Json }
 import ./messages { News, Report, ReportNumber }
 
 pub type Inbox {
   // Reports 1, 2, 3 and so on. They're kept so that a repeat can be told from a conflict.
-  pub readonly taken: List<News> = [],
+  pub readonly taken: List<News>,
   // Reports that have arrived and haven't had their turn.
-  pub readonly held: Map<ReportNumber, News> = Map(),
+  pub readonly held: Map<ReportNumber, News>,
 }
   claim every number, _ in @held { number > @taken.size }
+
+pub Inbox is Json
 
 // Two different reports had the same number.
 pub data Conflict { number: ReportNumber }
@@ -19,7 +22,7 @@ pub Conflict is Shown {
   }
 }
 
-pub fn Inbox.new() -> Inbox { Inbox {} }
+pub fn Inbox.new() -> Inbox { Inbox { taken: [], held: Map() } }
 
 pub fn Inbox.next_number(self) -> ReportNumber { @taken.size + 1 }
 

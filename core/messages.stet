@@ -1,5 +1,7 @@
 // What the customer and the performer say to each other.
 
+import json { Json }
+
 // A whole number of the order's smallest unit, such as copies, grams or rows.
 pub type Quantity = Int where it >= 0
 
@@ -16,7 +18,7 @@ pub type Version = Int where it >= 0
 // cancellation stops whatever is left, for good.
 pub type Change = resize(total: Quantity) | cancel
 
-pub data Request { id: RequestId, based_on: Version, change: Change }
+pub data Request is Json { id: RequestId, based_on: Version, change: Change }
 
 pub type News =
   // The work done since the last progress report. It isn't a running total.
@@ -26,4 +28,4 @@ pub type News =
   | accepted(request: RequestId)
   | refused(request: RequestId, reason: Text)
 
-pub data Report { number: ReportNumber, news: News }
+pub data Report is Json { number: ReportNumber, news: News }

@@ -1,16 +1,19 @@
 // Adds up the work that's been reported.
 
+import json { Json }
 import ./events { Flaw }
 import ./messages { News, Quantity, ReportNumber }
 
 pub type Tally {
   // What each progress report counts for, after any corrections.
-  pub readonly amounts: Map<ReportNumber, Quantity> = Map(),
-  pub readonly done: Quantity = 0,
+  pub readonly amounts: Map<ReportNumber, Quantity>,
+  pub readonly done: Quantity,
 }
   claim @done == @amounts.values().sum()
 
-pub fn Tally.new() -> Tally { Tally {} }
+pub Tally is Json
+
+pub fn Tally.new() -> Tally { Tally { amounts: Map(), done: 0 } }
 
 // A report that's too large to add stays on record as 0, so that the performer can correct it.
 pub fn Tally.count(edit self, number: ReportNumber, amount: Quantity) fails Flaw {

@@ -2,6 +2,7 @@
 // performer keeps its own books, and shares no code with the package.
 
 import amend { Change, Confirmed, Event, News, Order, Report, Request }
+import json
 
 // The numbers are small, so that the work often meets or passes a new total.
 type Small = Int where 0 <= it <= 6
@@ -14,6 +15,7 @@ type Step =
   | read_request(pick: Small, is_willing: Bool)
   | read_any_report(pick: Small)
   | read_next_report
+  | restart
 
 type Performer {
   quantity: Int,
@@ -112,6 +114,11 @@ fn Race.run(edit self, step: Step) {
     }
     :read_next_report => if @performer.reports.get(@order.next_report() - 1) is some(report) {
       @handle(@order.receive(report))
+    }
+    :restart => {
+      restored = json.decode<Order>(json.encode(@order))
+      expect restored == @order
+      @order = restored
     }
   }
 

@@ -1,0 +1,42 @@
+import amend { Order, Report, Request }
+import json
+import ./helpers { hear, sent }
+
+// Callers have orders on disk in this form, so a later version has to go on reading it.
+const saved = `{"amendments":{"confirmed":{"version":0,"quantity":100,"is_canceled":false},`
+  + `"unanswered":[{"id":1,"based_on":0,"change":{"resize":90}}],"unsent":{"resize":80},`
+  + `"was_accepted":[false]},`
+  + `"inbox":{"taken":[{"progress":30}],"held":[[3,{"accepted":1}]]},`
+  + `"tally":{"amounts":[[1,30]],"done":30}}`
+
+test "a saved order carries on where it left off" {
+  var order = json.decode<Order>(saved)
+  expect json.encode(order) == saved
+  expect order.receive(Report { number: 1, news: :progress(30) }) == []
+  expect hear(edit order, :correction(1, 25))
+    == [:ended(:resize(90), :accepted), sent(2, based_on: 1, :resize(80))]
+  expect order.figures().done == 25
+}
+
+test "a saved order that doesn't add up is refused" {
+  (good, bad) = each(
+    (`"done":30`, `"done":31`),
+    (`"amounts":[[1,30]],"done":30`, ""),
+    (`[[1,30]]`, `[[2,30]]`),
+    (`[[1,30]]`, `[[1,9223372036854775807],[2,9223372036854775807]]`),
+    (`"held":[[3`, `"held":[[1`),
+    (`"id":1`, `"id":2`),
+    (`"based_on":0`, `"based_on":7`),
+  )
+
+  expect json.decode<Order>(saved.replace(good, bad)) fails json.Error { .. }
+}
+
+test "messages travel as JSON, and their numbers are checked" {
+  expect json.encode(Request { id: 2, based_on: 1, change: :cancel })
+    == `{"id":2,"based_on":1,"change":"cancel"}`
+  expect json.decode<Report>(`{"number":4,"news":{"correction":[1,20]}}`)
+    == Report { number: 4, news: :correction(1, 20) }
+  expect json.decode<Report>(`{"number":0,"news":{"progress":5}}`) fails json.Error { .. }
+  expect json.decode<Report>(`{"number":1,"news":{"progress":-5}}`) fails json.Error { .. }
+}
