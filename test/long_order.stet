@@ -1,0 +1,23 @@
+// Runs a million reports through one order, with the first arriving last, and then a long series of
+// amendments. It would take hours if a call's cost grew with the order's history.
+
+import amend { Order, Report }
+import json
+
+const reports = 1_000_000
+const amendments = 200_000
+
+fn main() {
+  var order = Order.new(reports)
+  for number in reverse 1..=reports { _ = order.receive(Report { number, news: :progress(1) }) }
+  for id in 1..=amendments {
+    _ = order.ask(:resize(reports + id))
+    _ = order.receive(Report { number: order.next_report(), news: :correction(id, 0) })
+    _ = order.receive(Report { number: order.next_report(), news: :accepted(id) })
+  }
+
+  figures = json.decode<Order>(json.encode(order)).figures()
+  if figures.done != reports - amendments or figures.maximum != reports + amendments {
+    panic("got {figures.done} done, of at most {figures.maximum}")
+  }
+}
