@@ -1,0 +1,69 @@
+// A print run of 1,000 flyers, which the customer shrinks and then cancels while the press runs.
+
+import amend { Change, Event, News, Order, Outcome, Report }
+
+fn describe_change(change: Change) -> Text {
+  match change {
+    :resize(total) => "resize to {total}"
+    :cancel => "cancel"
+  }
+}
+
+fn describe_outcome(outcome: Outcome) -> Text {
+  match outcome {
+    :accepted => "accepted"
+    :overshot(excess) => "accepted, but {excess} too many were already done"
+    :refused(reason) => "refused ({reason})"
+    :too_late => "too late"
+    :replaced => "replaced before it was sent"
+    :unneeded => "not needed"
+  }
+}
+
+// A real program would save the order here, and then pass each request to the performer.
+fn handle(order: Order, events: [Event]) {
+  for event in events {
+    line = match event {
+      :send(request) => "send request {request.id}, on version {request.based_on}: {describe_change(request.change)}"
+      :ended(change, outcome) => "{describe_change(change)}: {describe_outcome(outcome)}"
+      :overrun(excess) => "the performer overran by {excess}"
+      :missing(number) => "report {number} is missing"
+      :unusable(report, flaw) => "can't use report {report.number}: {flaw}"
+    }
+
+    Console.print("  {line}")
+  }
+
+  figures = order.figures()
+  Console.print(
+    "  done {figures.done}, remaining {figures.remaining}, at most {figures.maximum} in all"
+  )
+}
+
+fn ask(edit order: Order, change: Change) {
+  Console.print("Customer: {describe_change(change)}")
+  events = order.ask(change)
+  handle(order, events)
+}
+
+fn receive(edit order: Order, number: Int, news: News) {
+  Console.print("Printer's report {number}: {news}")
+  events = order.receive(Report { number, news })
+  handle(order, events)
+}
+
+fn main() {
+  var order = Order.new(1000)
+  receive(edit order, 1, :progress(300))
+  ask(edit order, :resize(800))
+  ask(edit order, :resize(1200))
+  ask(edit order, :resize(500))
+  receive(edit order, 2, :accepted(1))
+  receive(edit order, 4, :refused(2, "already printed"))
+  receive(edit order, 3, :progress(250))
+  receive(edit order, 3, :progress(250))
+  ask(edit order, :cancel)
+  receive(edit order, 5, :progress(50))
+  receive(edit order, 6, :accepted(3))
+  receive(edit order, 7, :correction(3, 240))
+}
