@@ -21,3 +21,22 @@
 5. Every request that I send builds on the last version that the performer accepted.
 6. A change that I've replaced before it was sent is never sent.
 7. I'm told, once, how each of my changes ended, including when it came too late.
+
+## Other rules
+- A report that's early changes no figure until those before it have arrived.
+- While a report is known to be missing, a change that looks too late for the work done is kept or
+  sent anyway, since the missing report may be a correction.
+- A shrink to exactly the work done isn't too late, and a finished order can still be increased.
+- A change that's too late still replaces an unsent one.
+- The maximum includes an increase that hasn't been sent yet.
+- A refusal is reported as too late, whatever reason it gives, if the work had overtaken the request.
+- If a cancellation is refused after a resize that it crossed was accepted, it's sent once more on
+  the new version. If it's refused before that resize is answered, it ends there, and the resize
+  stands.
+- An accepted cancellation ends an unanswered resize as too late.
+- A resize or a second cancellation that's asked for during a cancellation waits for its answer.
+- A report that makes no sense uses up its number and has no other effect. That covers an answer to
+  no request, an answer that contradicts an earlier one, and a correction of anything but an earlier
+  progress report.
+- Progress that would take the work done past the largest Int is reported as unusable, and counts as
+  0 until it's corrected.
