@@ -26,9 +26,9 @@ fn handle(events: [Event]) {
 
 fn main() {
   var order = Order.new(1000)
-  handle(order.ask(:resize(500)))  // send resize(500)
+  handle(order.ask(:resize(500)))  // send resize to 500
   handle(order.receive(Report { number: 1, news: :progress(600) }))
-  handle(order.receive(Report { number: 2, news: :refused(1, "no") }))  // resize(500): too_late
+  handle(order.receive(Report { number: 2, news: :refused(1, "no") }))  // resize to 500: too late
 
   // The order is still for 1000, so stop it.
   handle(order.ask(:cancel))  // send cancel
@@ -51,8 +51,9 @@ fn main() {
 | `next_report()` | The first report that hasn't arrived. The figures cover all those before it. |
 
 Quantities are whole numbers from 0 up. Check one from outside with `Quantity.of(n)`, or read it as
-JSON. `Order`, `Request` and `Report` all work with `json.encode` and `json.decode`. An order keeps
-its reports, so it grows with them, but a call takes no longer for that.
+JSON. `Order`, `Request` and `Report` all work with `json.encode` and `json.decode`. Changes, outcomes
+and flaws print as plain words. An order keeps its reports, so it grows with them, but a call takes
+no longer for that.
 
 One resize is sent at a time. Later changes wait, and only the newest is kept. A cancellation doesn't
 wait for a resize. Each change ends in one of these ways:

@@ -42,6 +42,8 @@ pub type Order { amendments: Amendments, inbox: Inbox, tally: Tally }
 // An order can outlast the program that tracks it. Reading one back tests its parts' claims.
 pub Order is Json
 
+pub Order is Equal
+
 // Starts to track an order that the performer has agreed to.
 pub fn Order.new(quantity: Quantity) -> Order {
   claim result.is_counted_right()

@@ -34,6 +34,8 @@ pub type Amendments {
 
 pub Amendments is Json
 
+pub Amendments is Equal
+
 pub fn Amendments.new(quantity: Quantity) -> Amendments {
   confirmed = Confirmed { version: 0, quantity }
   Amendments { confirmed, unanswered: [], unsent: none, was_accepted: [] }

@@ -26,6 +26,19 @@ pub type Outcome =
   // It wasn't sent, because the order was already that way.
   | unneeded
 
+pub Outcome is Shown {
+  fn text(self) -> Text {
+    match self {
+      :accepted => "accepted"
+      :overshot(excess) => "accepted, but {excess} too many were already done"
+      :refused(reason) => "refused ({reason})"
+      :too_late => "too late"
+      :replaced => "replaced before it was sent"
+      :unneeded => "not needed"
+    }
+  }
+}
+
 // Why a report couldn't be used.
 pub type Flaw =
   // It corrects something other than an earlier progress report.
@@ -36,3 +49,14 @@ pub type Flaw =
   | contradicts_answer
   // The work done would no longer fit in an Int.
   | too_large
+
+pub Flaw is Shown {
+  fn text(self) -> Text {
+    match self {
+      :no_such_progress => "it corrects no earlier progress report"
+      :no_such_request => "it answers a request that was never sent"
+      :contradicts_answer => "it contradicts how that request ended"
+      :too_large => "its amount is too large to add"
+    }
+  }
+}

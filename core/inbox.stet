@@ -13,6 +13,8 @@ pub type Inbox {
 
 pub Inbox is Json
 
+pub Inbox is Equal
+
 // Two different reports had the same number.
 pub data Conflict { number: ReportNumber }
 

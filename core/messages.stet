@@ -18,6 +18,17 @@ pub type Version = Int where it >= 0
 // cancellation stops whatever is left, for good.
 pub type Change = resize(total: Quantity) | cancel
 
+pub Change is Json
+
+pub Change is Shown {
+  fn text(self) -> Text {
+    match self {
+      :resize(total) => "resize to {total}"
+      :cancel => "cancel"
+    }
+  }
+}
+
 pub data Request is Json { id: RequestId, based_on: Version, change: Change }
 
 pub type News =

@@ -13,6 +13,8 @@ pub type Tally {
 
 pub Tally is Json
 
+pub Tally is Equal
+
 pub fn Tally.new() -> Tally { Tally { amounts: Map(), done: 0 } }
 
 // A report that's too large to add stays on record as 0, so that the performer can correct it.

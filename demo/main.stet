@@ -1,31 +1,13 @@
 // A print run of 1,000 flyers, which the customer shrinks and then cancels while the press runs.
 
-import amend { Change, Event, News, Order, Outcome, Report }
-
-fn describe_change(change: Change) -> Text {
-  match change {
-    :resize(total) => "resize to {total}"
-    :cancel => "cancel"
-  }
-}
-
-fn describe_outcome(outcome: Outcome) -> Text {
-  match outcome {
-    :accepted => "accepted"
-    :overshot(excess) => "accepted, but {excess} too many were already done"
-    :refused(reason) => "refused ({reason})"
-    :too_late => "too late"
-    :replaced => "replaced before it was sent"
-    :unneeded => "not needed"
-  }
-}
+import amend { Change, Event, News, Order, Report }
 
 // A real program would save the order here, and then pass each request to the performer.
 fn handle(order: Order, events: [Event]) {
   for event in events {
     line = match event {
-      :send(request) => "send request {request.id}, on version {request.based_on}: {describe_change(request.change)}"
-      :ended(change, outcome) => "{describe_change(change)}: {describe_outcome(outcome)}"
+      :send(request) => "send request {request.id}, on version {request.based_on}: {request.change}"
+      :ended(change, outcome) => "{change}: {outcome}"
       :overrun(excess) => "the performer overran by {excess}"
       :missing(number) => "report {number} is missing"
       :unusable(report, flaw) => "can't use report {report.number}: {flaw}"
@@ -41,7 +23,7 @@ fn handle(order: Order, events: [Event]) {
 }
 
 fn ask(edit order: Order, change: Change) {
-  Console.print("Customer: {describe_change(change)}")
+  Console.print("Customer: {change}")
   events = order.ask(change)
   handle(order, events)
 }
