@@ -1,0 +1,59 @@
+#!/bin/sh
+# Adds the package to another project, as a user would. Code in the package's own folder may print
+# and compare types that an importer can't, so no test here could stand in for this one.
+set -eu
+
+package=$PWD
+project=$(mktemp -d)
+trap 'rm -rf "$project"' EXIT
+cd "$project"
+
+cp "$package/package.stet" .
+stet add "$package" local/amend
+
+# Runs a program, and compares what it prints with this function's input.
+prints() {
+  stet run "$1" > printed < /dev/null
+  diff -u - printed
+}
+
+# README.md's example says in a comment what each line of `main` prints.
+sed -n '/^```stet$/,/^```$/p' "$package/README.md" | grep -v '^```' > example.stet
+sed -n 's|.*)  // ||p' example.stet > promised
+test -s promised
+prints example.stet < promised
+
+# What else README.md says that a caller can do: print, compare, check a quantity and use JSON.
+cat > rest.stet <<'END'
+import json
+import local/amend { Confirmed, Conflict, Figures, Flaw, Order, Outcome, Quantity, Report, Request }
+
+fn main() {
+  var order = Order.new(Quantity.of(100) else panic("100 is a quantity"))
+  _ = order.ask(:resize(90))
+  _ = order.ask(:resize(80))
+  _ = order.receive(json.decode<Report>(`{"number":1,"news":{"progress":30}}`))
+  _ = order.receive(Report { number: 1, news: :progress(31) }) catch Conflict(conflict) {
+    Console.print("{conflict}")
+  }
+
+  checks = [
+    Quantity.of(-1) is none,
+    json.decode<Order>(json.encode(order)) == order,
+    json.decode<Request>(json.encode(order.unanswered()[0])).change == :resize(90),
+    order.confirmed() == Confirmed { version: 0, quantity: 100 },
+    order.figures() == Figures { done: 30, remaining: 70, possible: 70, maximum: 100 },
+    order.unsent() == :resize(80),
+    order.next_report() == 2,
+  ]
+
+  Console.print("{checks.count(is_right => not is_right)} wrong")
+  Console.print("{Outcome.overshot(5)}; {Flaw.no_such_request}")
+}
+END
+
+prints rest.stet <<'END'
+report 1 differs from an earlier report with that number
+0 wrong
+accepted, but 5 too many were already done; it answers a request that was never sent
+END
