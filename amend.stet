@@ -39,6 +39,9 @@ pub data Figures {
 pub type Order { amendments: Amendments, inbox: Inbox, tally: Tally }
   claim every number, _ in @tally.amounts { number <= @inbox.taken.size }
 
+  // A report waits only while an earlier one is missing.
+  claim not @inbox.held.has(@inbox.next_number()), "must not keep its next report waiting"
+
 // An order can outlast the program that tracks it. Reading one back tests its parts' claims.
 pub Order is Json
 
@@ -82,7 +85,12 @@ pub fn Order.unanswered(self) -> [Request] { @amendments.unanswered }
 pub fn Order.unsent(self) -> Change? { @amendments.unsent }
 
 // The first report that hasn't arrived. The figures cover all the reports before it.
-pub fn Order.next_report(self) -> ReportNumber { @inbox.next_number() }
+pub fn Order.next_report(self) -> ReportNumber {
+  claim @inbox.heard(result) is none
+  claim every number in 1..result { @inbox.heard(number) is not none }
+
+  @inbox.next_number()
+}
 
 // Asks for a change, in place of any that hasn't been sent yet.
 pub fn Order.ask(edit self, change: Change) -> List<Event> {
@@ -135,7 +143,6 @@ pub fn Order.receive(edit self, report: Report) -> List<Event> fails Conflict {
   }
 
   // Every report up to the first that's missing has been counted.
-  claim if known is none { @inbox.heard(@next_report()) is none }
   claim if (old self).is_counted_right() { @is_counted_right() }
 
   // Only a correction can lower the work done.
@@ -175,9 +182,9 @@ pub fn Order.receive(edit self, report: Report) -> List<Event> fails Conflict {
 
   while @inbox.take_next() is some(next) {
     decreases @inbox.held.size
-    invariant @confirmed() == (old self).confirmed()
-      or @inbox.taken[(old @inbox.taken.size)..].has(:accepted(@confirmed().version))
-    invariant @unsent() == (old self).unsent()
+    invariant @amendments.confirmed == (old self).confirmed()
+      or @inbox.taken[(old @inbox.taken.size)..].has(:accepted(@amendments.confirmed.version))
+    invariant @amendments.unsent == (old self).unsent()
     invariant (old @amendments).is_canceling() or not @amendments.is_canceling()
     invariant every event in events {
       if event is :send(request) {
@@ -189,10 +196,14 @@ pub fn Order.receive(edit self, report: Report) -> List<Event> fails Conflict {
       @amendments.accounts_for(change, events) == (old @amendments).accounts_for(change, [])
     }
 
-    invariant if (old self).is_counted_right() { @is_counted_right() }
-    invariant @figures().maximum <= (old self).figures().maximum + overrun_in(events)
+    invariant every number, _ in @tally.amounts { number <= @inbox.taken.size }
+    invariant if (old self).is_counted_right() { @tally.matches(@inbox.taken) }
+    invariant @amendments.maximum(@tally.done) <= (old self).figures().maximum + overrun_in(events)
 
-    @apply(next, edit events) catch flaw { events.push(:unusable(next, flaw)) }
+    spec earlier = @inbox.taken[..next.number - 1]
+    apply(next, proof_only(earlier), edit @amendments, edit @tally, edit events) catch flaw {
+      events.push(:unusable(next, flaw))
+    }
   }
 
   if @inbox.has_gap() { events.push(:missing(@next_report())) }
@@ -200,56 +211,64 @@ pub fn Order.receive(edit self, report: Report) -> List<Event> fails Conflict {
   events
 }
 
-fn Order.apply(edit self, report: Report, edit events: List<Event>) fails Flaw {
-  proved require report.number == @inbox.taken.size and report.news == @inbox.taken.last()
-  proved require not @tally.amounts.has(report.number)
+// This takes the order's parts, since the order's own claims don't hold between two reports.
+fn apply(
+  report: Report,
+  earlier: ProofOnly<List<News>>,
+  edit amendments: Amendments,
+  edit tally: Tally,
+  edit events: List<Event>,
+) fails Flaw {
+  proved require report.number == earlier.size + 1
+  proved require every number, _ in tally.amounts { number <= earlier.size }
 
-  claim identical(@inbox, old @inbox)
-  claim if (old @tally).matches(@inbox.taken[..report.number - 1]) { @is_counted_right() }
+  claim every number, _ in tally.amounts { number <= report.number }
+  claim if (old tally).matches(earlier) { tally.matches(earlier + [report.news]) }
 
   // Nothing changes what's confirmed but the acceptance of an unanswered request, which always
   // does.
-  claim @confirmed() == (old self).confirmed()
-    or (old self).unanswered().any(request => report.news == :accepted(request.id))
-  claim every request in (old self).unanswered() {
+  spec before = old amendments
+  claim amendments.confirmed == before.confirmed
+    or before.unanswered.any(request => report.news == :accepted(request.id))
+  claim every request in before.unanswered {
     if report.news == :accepted(request.id) {
-      @confirmed() == match request.change {
+      amendments.confirmed == match request.change {
         :resize(total) => Confirmed { version: request.id, quantity: total }
-        :cancel => Confirmed { ..(old self).confirmed(), version: request.id, is_canceled: true }
+        :cancel => Confirmed { ..before.confirmed, version: request.id, is_canceled: true }
       }
     }
   }
 
-  claim @unsent() == (old self).unsent()
-  claim (old @amendments).is_canceling() or not @amendments.is_canceling()
+  claim amendments.unsent == before.unsent
+  claim before.is_canceling() or not amendments.is_canceling()
   claim every change: Change {
-    @amendments.accounts_for(change, events) == (old @amendments).accounts_for(change, old events)
+    amendments.accounts_for(change, events) == before.accounts_for(change, old events)
   }
 
   claim events.starts_with(old events)
   claim every event in events[(old events.size)..] {
     if event is :send(request) {
       request.change is :cancel
-        and (old @amendments).is_canceling()
-        and request.based_on == @confirmed().version
+        and before.is_canceling()
+        and request.based_on == amendments.confirmed.version
     }
   }
 
   // An overrun is just the work beyond what was confirmed, and nothing else raises the maximum.
-  spec before = (old self).figures()
   claim overrun_in(events)
-    == overrun_in(old events) + max(@figures().done - before.done - before.remaining, 0)
-  claim @figures().maximum - before.maximum <= overrun_in(events) - overrun_in(old events)
+    == overrun_in(old events) + max(tally.done - before.expected(old tally.done), 0)
+  claim amendments.maximum(tally.done) - before.maximum(old tally.done)
+    <= overrun_in(events) - overrun_in(old events)
 
-  allowed = @amendments.expected(@tally.done)
+  allowed = amendments.expected(tally.done)
   match report.news {
-    :progress(amount) => @tally.count(report.number, amount)
-    :correction(number, amount) => @tally.correct(number, amount)
-    :accepted(id) => @amendments.accept(id, @tally.done, edit events)
-    :refused(id, reason) => @amendments.refuse(id, reason, @tally.done, edit events)
+    :progress(amount) => tally.count(report.number, amount)
+    :correction(number, amount) => tally.correct(number, amount)
+    :accepted(id) => amendments.accept(id, tally.done, edit events)
+    :refused(id, reason) => amendments.refuse(id, reason, tally.done, edit events)
   }
 
-  if @tally.done > allowed { events.push(:overrun(@tally.done - allowed)) }
+  if tally.done > allowed { events.push(:overrun(tally.done - allowed)) }
 }
 
 // The claims are written in these terms.

@@ -32,6 +32,12 @@ test "a saved order that doesn't add up is refused" {
   expect json.decode<Order>(saved.replace(good, bad)) fails json.Error { .. }
 }
 
+// Such an order would take the report for a repeat when it came again, and never count it.
+test "a saved order whose next report is waiting is refused" {
+  stuck = saved.replace(`[[3,{"accepted":1}]]`, `[[2,{"progress":5}]]`)
+  expect json.decode<Order>(stuck) fails json.Error { .. }
+}
+
 test "messages travel as JSON, and their numbers are checked" {
   expect json.encode(Request { id: 2, based_on: 1, change: :cancel })
     == `{"id":2,"based_on":1,"change":"cancel"}`
