@@ -85,7 +85,8 @@ wait for a resize. Each change ends in one of these ways:
   overruns that are announced, unless you ask for more than that maximum. An overrun is exactly the
   rise in the work done beyond what remained of the confirmed order.
 - A repeated report changes nothing. `done` is the sum of the progress reports up to the first
-  that's missing, each at its last corrected amount, as long as that sum has always fitted in an Int.
+  that's missing, each at its last corrected amount. An amount that would take the sum past the
+  largest Int is passed over.
 - Only a correction lowers `done`. Asking for a change never does, and nor does an answer.
 - Each request builds on the version that's confirmed when it's made. Only your newest change is
   sent, apart from a second try at a cancellation that had already gone out.

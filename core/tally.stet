@@ -33,38 +33,35 @@ pub fn Tally.correct(edit self, number: ReportNumber, amount: Quantity) fails Fl
 
 // What the tally ought to be, worked out from the performer's whole sequence of reports.
 
-// What a progress report counts for, which is the last amount that the performer gave for it.
-pub spec fn last_amount(sequence: [News], number: Int) -> Int? {
-  claim if number > sequence.size { result is none }
+// What each report counts for. That's the last amount that the performer gave for a progress
+// report, and none for any other kind.
+pub spec fn amounts_in(sequence: [News]) -> [Quantity?] {
+  claim result.size == sequence.size
+  claim total(result) <= Int.max_value()
 
-  last = sequence.last() else return none
-  before = last_amount(sequence[..sequence.size - 1], number)
+  last = sequence.last() else return []
+  earlier = amounts_in(sequence[..sequence.size - 1])
   match last {
-    :progress(amount) if number == sequence.size => amount
-    :correction(of, amount) if of == number and before is not none => amount
-    else => before
+    :progress(amount) => with_amount(earlier + [0], sequence.size, amount)
+    :correction(of, amount) => with_amount(earlier, of, amount) + [none]
+    :accepted(_) | :refused(_, _) => earlier + [none]
   }
 }
 
-pub spec fn work_in(sequence: [News]) -> Int {
-  last = sequence.last() else return 0
-  earlier = sequence[..sequence.size - 1]
-  work_in(earlier) + match last {
-    :progress(amount) => amount
-    :correction(of, amount) => amount - (last_amount(earlier, of) else amount)
-    :accepted(_) | :refused(_, _) => 0
-  }
+// An amount is passed over if it isn't for a progress report, or if the total wouldn't fit.
+spec fn with_amount(amounts: [Quantity?], number: Int, amount: Quantity) -> [Quantity?] {
+  if amounts.get(number - 1) is not some(some(_)) { return amounts }
+  changed = amounts.with_item_at(number - 1, amount)
+  if total(changed) <= Int.max_value() { changed } else { amounts }
 }
 
-// Whether the work done fits in an Int after each of the reports.
-pub spec fn always_fits(sequence: [News]) -> Bool {
-  sequence.size == 0
-    or (always_fits(sequence[..sequence.size - 1]) and work_in(sequence) <= Int.max_value())
-}
+spec fn total(amounts: [Quantity?]) -> Int { amounts.sum(amount => amount else 0) }
+
+pub spec fn work_in(sequence: [News]) -> Quantity { total(amounts_in(sequence)) }
 
 pub spec fn Tally.matches(self, sequence: [News]) -> Bool {
-  if always_fits(sequence) {
-    @done == work_in(sequence)
-      and every number: ReportNumber { @amounts.get(number) == last_amount(sequence, number) }
+  @done == work_in(sequence) and every number: ReportNumber {
+    @amounts.get(number)
+      == if number <= sequence.size { amounts_in(sequence)[number - 1] } else { none }
   }
 }

@@ -92,3 +92,14 @@ test "an amount that's too large to add can still be corrected" {
   expect hear(edit order, :correction(2, 9)) == []
   expect order.figures().done == 10
 }
+
+test "a correction that's too large to add leaves the amount as it was" {
+  var order = Order.new(100)
+  _ = hear(edit order, :progress(1))
+  _ = hear(edit order, :progress(2))
+  report = Report { number: 3, news: :correction(2, Int.max_value()) }
+  expect order.receive(report) == [:unusable(report, :too_large)]
+  expect order.figures().done == 3
+  expect hear(edit order, :correction(2, Int.max_value() - 1)) == [:overrun(Int.max_value() - 100)]
+  expect order.figures().done == Int.max_value()
+}
