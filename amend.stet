@@ -9,7 +9,7 @@ import ./core/amendments { Amendments }
 import ./core/events as told
 import ./core/inbox { Inbox }
 import ./core/messages
-import ./core/tally { Tally }
+import ./core/tally { Tally, work_in }
 
 pub type Quantity = messages.Quantity
 pub type ReportNumber = messages.ReportNumber
@@ -37,26 +37,44 @@ pub data Figures {
 }
 
 pub type Order { amendments: Amendments, inbox: Inbox, tally: Tally }
-  claim every number, _ in @tally.amounts { number <= @inbox.taken.size }
+  // The work done is just what the reports add up to.
+  claim @tally.matches(@inbox.taken)
 
   // A report waits only while an earlier one is missing.
-  claim not @inbox.held.has(@inbox.next_number()), "must not keep its next report waiting"
+  claim not @inbox.held.has(@inbox.next_number())
 
-// An order can outlast the program that tracks it. Reading one back tests its parts' claims.
+// An order can outlast the program that tracks it.
 pub Order is Json
+
+// An order as it's saved. Reading one tests each part's claims, but not how the parts fit together.
+data Saved { amendments: Amendments, inbox: Inbox, tally: Tally }
+
+pub Order is StandIn {
+  rejection = "must agree with its own reports"
+
+  fn stand_in(self) -> Saved {
+    Saved { amendments: @amendments, inbox: @inbox, tally: @tally }
+  }
+
+  fn from_stand_in(take saved: Saved) -> Order? {
+    Saved { amendments, inbox, tally } = take saved
+    if tally != Tally.of(inbox.taken) { return none }
+    if inbox.held.has(inbox.next_number()) { return none }
+    Order { amendments, inbox, tally }
+  }
+}
 
 pub Order is Equal
 
 // Starts to track an order that the performer has agreed to.
 pub fn Order.new(quantity: Quantity) -> Order {
-  claim result.is_counted_right()
   claim every number: ReportNumber { result.inbox.heard(number) is none }
 
   Order { amendments: Amendments.new(quantity), inbox: Inbox.new(), tally: Tally.new() }
 }
 
 pub fn Order.figures(self) -> Figures {
-  claim result.done == @tally.done
+  claim result.done == work_in(@inbox.taken)
   claim result.done + result.possible == result.maximum and result.remaining <= result.possible
   claim result.remaining
     == if @confirmed().is_canceled { 0 } else { max(@confirmed().quantity - result.done, 0) }
@@ -142,9 +160,6 @@ pub fn Order.receive(edit self, report: Report) -> List<Event> fails Conflict {
     other == report.number or @inbox.heard(other) == (old @inbox).heard(other)
   }
 
-  // Every report up to the first that's missing has been counted.
-  claim if (old self).is_counted_right() { @is_counted_right() }
-
   // Only a correction can lower the work done.
   claim @tally.done >= old @tally.done
     or @inbox.taken[(old @inbox.taken.size)..].any(news => news is :correction(_, _))
@@ -196,8 +211,7 @@ pub fn Order.receive(edit self, report: Report) -> List<Event> fails Conflict {
       @amendments.accounts_for(change, events) == (old @amendments).accounts_for(change, [])
     }
 
-    invariant every number, _ in @tally.amounts { number <= @inbox.taken.size }
-    invariant if (old self).is_counted_right() { @tally.matches(@inbox.taken) }
+    invariant @tally.matches(@inbox.taken)
     invariant @amendments.maximum(@tally.done) <= (old self).figures().maximum + overrun_in(events)
 
     spec earlier = @inbox.taken[..next.number - 1]
@@ -220,10 +234,9 @@ fn apply(
   edit events: List<Event>,
 ) fails Flaw {
   proved require report.number == earlier.size + 1
-  proved require every number, _ in tally.amounts { number <= earlier.size }
+  proved require tally.matches(earlier)
 
-  claim every number, _ in tally.amounts { number <= report.number }
-  claim if (old tally).matches(earlier) { tally.matches(earlier + [report.news]) }
+  claim tally.matches(earlier + [report.news])
 
   // Nothing changes what's confirmed but the acceptance of an unanswered request, which always
   // does.
@@ -276,5 +289,3 @@ fn apply(
 pub spec fn overrun_in(events: [Event]) -> Int {
   events.sum(event => if event is :overrun(excess) { excess } else { 0 })
 }
-
-pub spec fn Order.is_counted_right(self) -> Bool { @tally.matches(@inbox.taken) }

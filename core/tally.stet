@@ -17,6 +17,25 @@ pub Tally is Equal
 
 pub fn Tally.new() -> Tally { Tally { amounts: Map(), done: 0 } }
 
+// Counts a whole sequence of reports afresh.
+pub fn Tally.of(sequence: [News]) -> Tally {
+  claim result.matches(sequence)
+
+  var tally = Tally.new()
+  for at, news in sequence {
+    invariant tally.matches(sequence[..at])
+
+    // A report with a flaw was announced when it arrived.
+    match news {
+      :progress(amount) => tally.count(at + 1, amount) catch _ {}
+      :correction(number, amount) => tally.correct(number, amount) catch _ {}
+      :accepted(_) | :refused(_, _) => {}
+    }
+  }
+
+  tally
+}
+
 // A report that's too large to add stays on record as 0, so that the performer can correct it.
 pub fn Tally.count(edit self, number: ReportNumber, amount: Quantity) fails Flaw {
   require not @amounts.has(number)

@@ -32,6 +32,19 @@ test "a saved order that doesn't add up is refused" {
   expect json.decode<Order>(saved.replace(good, bad)) fails json.Error { .. }
 }
 
+test "a saved order whose tally adds up, but not to its reports, is refused" {
+  (good, bad) = each(
+    (`[[1,30]],"done":30`, `[],"done":0`),
+    (`[[1,30]],"done":30`, `[[1,0]],"done":0`),
+    (`[[1,30]],"done":30`, `[[1,31]],"done":31`),
+    (`[{"progress":30}]`, `[{"refused":[9,"no"]}]`),
+    (`[{"progress":30}],"held":[[3`, `[{"progress":30},{"correction":[1,20]}],"held":[[4`),
+    (`[{"progress":30}],"held":[[3`, `[{"progress":30},{"progress":0}],"held":[[4`),
+  )
+
+  expect json.decode<Order>(saved.replace(good, bad)) fails json.Error { .. }
+}
+
 // Such an order would take the report for a repeat when it came again, and never count it.
 test "a saved order whose next report is waiting is refused" {
   stuck = saved.replace(`[[3,{"accepted":1}]]`, `[[2,{"progress":5}]]`)
