@@ -43,6 +43,19 @@ pub type Order { amendments: Amendments, inbox: Inbox, tally: Tally }
   // A report waits only while an earlier one is missing.
   claim not @inbox.held.has(@inbox.next_number())
 
+  // The performer has accepted the version that's confirmed.
+  claim @amendments.confirmed.version == 0
+    or @inbox.taken.has(:accepted(@amendments.confirmed.version))
+
+  // A change waits only behind an unanswered request, and only until it's known to be too late.
+  claim match @amendments.unsent {
+    some(:resize(total)) =>
+      not @amendments.unanswered.is_empty() and (total >= @tally.done or @inbox.has_gap())
+    some(:cancel) => @amendments.is_canceling()
+      and (@amendments.maximum(@tally.done) > @tally.done or @inbox.has_gap())
+    none => true
+  }
+
 // An order can outlast the program that tracks it.
 pub Order is Json
 
@@ -50,7 +63,7 @@ pub Order is Json
 data Saved { amendments: Amendments, inbox: Inbox, tally: Tally }
 
 pub Order is StandIn {
-  rejection = "must agree with its own reports"
+  rejection = "must agree with its own reports and requests"
 
   fn stand_in(self) -> Saved {
     Saved { amendments: @amendments, inbox: @inbox, tally: @tally }
@@ -60,8 +73,17 @@ pub Order is StandIn {
     Saved { amendments, inbox, tally } = take saved
     if tally != Tally.of(inbox.taken) { return none }
     if inbox.held.has(inbox.next_number()) { return none }
+
+    version = amendments.confirmed.version
+    if version > 0 and not inbox.taken.has(:accepted(version)) { return none }
+    if not amendments.is_at_rest(tally.done, inbox.has_gap()) { return none }
     Order { amendments, inbox, tally }
   }
+}
+
+// The checks above refuse no order that could have been saved.
+pub proof fn every_order_reads_back(order: Order) {
+  claim if Order.from_stand_in(order.stand_in()) returns restored { identical(restored, order) }
 }
 
 pub Order is Equal
@@ -183,14 +205,12 @@ pub fn Order.receive(edit self, report: Report) -> List<Event> fails Conflict {
     }
   }
 
-  // No change is lost or ends twice, and none waits unless a request is unanswered.
+  // No change is lost or ends twice.
   claim if succeeds {
     every change: Change {
       @amendments.accounts_for(change, result) == (old @amendments).accounts_for(change, [])
     }
   }
-
-  claim if known is none and @unanswered().is_empty() { @unsent() is none }
 
   var events = List<Event>()
   if not @inbox.add(report) { return events }
@@ -212,6 +232,8 @@ pub fn Order.receive(edit self, report: Report) -> List<Event> fails Conflict {
     }
 
     invariant @tally.matches(@inbox.taken)
+    invariant @tally.done >= old @tally.done
+      or @inbox.taken[(old @inbox.taken.size)..].any(news => news is :correction(_, _))
     invariant @amendments.maximum(@tally.done) <= (old self).figures().maximum + overrun_in(events)
 
     spec earlier = @inbox.taken[..next.number - 1]
@@ -220,7 +242,7 @@ pub fn Order.receive(edit self, report: Report) -> List<Event> fails Conflict {
     }
   }
 
-  if @inbox.has_gap() { events.push(:missing(@next_report())) }
+  if @inbox.has_gap() { events.push(:missing(@inbox.next_number())) }
   @amendments.advance(@tally.done, @inbox.has_gap(), edit events)
   events
 }

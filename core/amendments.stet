@@ -27,9 +27,21 @@ pub type Amendments {
   claim every request in @unanswered { @confirmed.version < request.id <= @was_accepted.size }
   claim @confirmed.version <= @was_accepted.size
 
-  // The version can't move while a resize is on its way.
+  // The confirmed version is the last request that was accepted, and only a request can cancel.
+  claim if @confirmed.version == 0 {
+    not @confirmed.is_canceled
+  } else {
+    @was_accepted[@confirmed.version - 1]
+  }
+  claim every at in @confirmed.version..@was_accepted.size { not @was_accepted[at] }
+
+  // The version can't move while a resize is on its way. So only a cancellation that crossed a
+  // resize's acceptance can name an older one.
   claim every request in @unanswered {
-    request.change is :cancel or request.based_on == @confirmed.version
+    request.based_on == @confirmed.version
+      or (request.based_on < @confirmed.version
+        and request.change is :cancel
+        and @unanswered.size == 1)
   }
 
 pub Amendments is Json
@@ -75,6 +87,7 @@ pub fn Amendments.queue(edit self, change: Change, edit events: List<Event>) {
 
 // Sends the unsent change, ends it, or leaves it to wait.
 pub fn Amendments.advance(edit self, done: Quantity, has_gap: Bool, edit events: List<Event>) {
+  claim @is_at_rest(done, has_gap)
   claim every other: Change {
     @accounts_for(other, events) == (old self).accounts_for(other, old events)
   }
@@ -94,6 +107,12 @@ pub fn Amendments.advance(edit self, done: Quantity, has_gap: Bool, edit events:
     @unsent = none
     @send(change, edit events)
   }
+}
+
+// Whether `advance` has nothing to do.
+pub fn Amendments.is_at_rest(self, done: Quantity, has_gap: Bool) -> Bool {
+  change = @unsent else return true
+  @outcome_without_sending(change, done, has_gap) is none and not @can_send(change)
 }
 
 fn Amendments.outcome_without_sending(
@@ -135,6 +154,7 @@ pub fn Amendments.accept(edit self, id: RequestId, done: Quantity, edit events: 
   }
 
   request = @close(id, is_accepted: true) else return
+  @was_accepted[id - 1] = true
   @confirmed.version = id
   match request.change {
     :resize(total) => {
@@ -181,12 +201,11 @@ fn Amendments.send(edit self, change: Change, edit events: List<Event>) {
   events.push(:send(request))
 }
 
-// Records an answer, and returns its request. It returns none for an answer that's already known,
-// which a performer may give again if a request reaches it twice.
+// Removes and returns the request that's being answered. It returns none for an answer that's
+// already known, which a performer may give again if a request reaches it twice.
 fn Amendments.close(edit self, id: RequestId, is_accepted: Bool) -> Request? fails Flaw {
   if id > @was_accepted.size { fail :no_such_request }
   if @unanswered.find_where(request => request.id == id) is some(at) {
-    @was_accepted[id - 1] = is_accepted
     return @unanswered.remove(at)
   }
 

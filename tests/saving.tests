@@ -1,4 +1,4 @@
-import amend { Order, Report, Request }
+import amend { Event, News, Order, Report, Request }
 import json
 import ./helpers { hear, sent }
 
@@ -49,6 +49,67 @@ test "a saved order whose tally adds up, but not to its reports, is refused" {
 test "a saved order whose next report is waiting is refused" {
   stuck = saved.replace(`[[3,{"accepted":1}]]`, `[[2,{"progress":5}]]`)
   expect json.decode<Order>(stuck) fails json.Error { .. }
+}
+
+test "a saved order that's holding back a change for no reason is refused" {
+  (good, bad) = each(
+    (`[{"id":1,"based_on":0,"change":{"resize":90}}]`, "[]"),
+    (`{"resize":80}`, `"cancel"`),
+    (`{"resize":80}`, `{"resize":29}`),
+  )
+
+  without_gap = saved.replace(`[[3,{"accepted":1}]]`, "[]")
+  expect json.decode<Order>(without_gap).unsent() == :resize(80)
+  expect json.decode<Order>(without_gap.replace(good, bad)) fails json.Error { .. }
+}
+
+test "a saved order with a version that the performer never accepted is refused" {
+  var order = Order.new(100)
+  _ = order.ask(:resize(90))
+  _ = hear(edit order, :accepted(1))
+  _ = order.ask(:cancel)
+  text = json.encode(order)
+  expect json.decode<Order>(text) == order
+
+  (good, bad) = each(
+    (`{"accepted":1}`, `{"refused":[1,"no"]}`),
+    (`[true,false]`, `[false,false]`),
+    (`[true,false]`, `[true,true]`),
+    (`"based_on":1`, `"based_on":2`),
+  )
+
+  expect json.decode<Order>(text.replace(good, bad)) fails json.Error { .. }
+}
+
+test "a saved order that's canceled without a request is refused" {
+  canceled = json.encode(Order.new(100)).replace(`"is_canceled":false`, `"is_canceled":true`)
+  expect json.decode<Order>(canceled) fails json.Error { .. }
+}
+
+type Few = Int where 1 <= it <= 3
+type Step = resize(Few) | cancel | progress(Few) | correct(Few, Few) | accept(Few) | refuse(Few)
+
+test "an order reads back as it was saved, whatever the performer has said" (
+  steps: List<(Step, Bool)>,
+) {
+  var order = Order.new(2)
+  for (step, is_early) in steps {
+    number = order.next_report() + if is_early { 1 } else { 0 }
+    _ = match step {
+      :resize(total) => order.ask(:resize(total))
+      :cancel => order.ask(:cancel)
+      :progress(amount) => offer(edit order, number, :progress(amount))
+      :correct(of, amount) => offer(edit order, number, :correction(of, amount))
+      :accept(id) => offer(edit order, number, :accepted(id))
+      :refuse(id) => offer(edit order, number, :refused(id, "no"))
+    }
+
+    expect json.decode<Order>(json.encode(order)) == order
+  }
+}
+
+fn offer(edit order: Order, number: Int, news: News) -> List<Event> {
+  order.receive(Report { number, news }) catch _ { [] }
 }
 
 test "messages travel as JSON, and their numbers are checked" {
