@@ -90,6 +90,8 @@ pub Order is Equal
 
 // Starts to track an order that the performer has agreed to.
 pub fn Order.new(quantity: Quantity) -> Order {
+  claim result.confirmed() == Confirmed { version: 0, quantity }
+  claim result.unanswered().is_empty() and result.unsent() is none
   claim every number: ReportNumber { result.inbox.heard(number) is none }
 
   Order { amendments: Amendments.new(quantity), inbox: Inbox.new(), tally: Tally.new() }
@@ -134,6 +136,10 @@ pub fn Order.next_report(self) -> ReportNumber {
 
 // Asks for a change, in place of any that hasn't been sent yet.
 pub fn Order.ask(edit self, change: Change) -> List<Event> {
+  // It sends just the requests, and gives just the outcomes, that core/rulebook.stet calls for.
+  claim @amendments.books(result)
+    == (old @amendments).books([]).after_asking(change).at_rest(@tally.done, @inbox.held.size > 0)
+
   // Asking changes nothing that's confirmed or done.
   claim @confirmed() == (old self).confirmed()
   claim identical(@tally, old @tally) and identical(@inbox, old @inbox)
@@ -157,6 +163,26 @@ pub fn Order.ask(edit self, change: Change) -> List<Event> {
 
   claim if makes_sense and (old self).unanswered().is_empty() and not @confirmed().is_canceled {
     result.last() is some(:send(_))
+  }
+
+  // Nobody is told to give up on a change that could still make a difference.
+  claim if result.has(:ended(change, :too_late)) {
+    match change {
+      :resize(total) => total < @figures().done or @confirmed().is_canceled
+      :cancel => @figures().possible == 0
+    }
+  }
+
+  claim if result.has(:ended(change, :unneeded)) {
+    @unanswered().is_empty() and match change {
+      :resize(total) => @confirmed().quantity == total
+      :cancel => @confirmed().is_canceled
+    }
+  }
+
+  // A shrink that the work has passed ends at once, unless a missing report could correct that.
+  claim if change is :resize(total) and total < before.done and @inbox.held.is_empty() {
+    result.last() == :ended(change, :too_late)
   }
 
   // The change is either under way or has ended, and no other is lost or ends twice.

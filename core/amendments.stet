@@ -3,6 +3,7 @@
 import json { Json }
 import ./events { Event, Flaw, Outcome }
 import ./messages { Change, Quantity, Request, RequestId, Version }
+import ./rulebook { Books }
 
 // The order as the performer last confirmed it.
 pub data Confirmed { version: Version, quantity: Quantity, is_canceled: Bool = false }
@@ -87,6 +88,7 @@ pub fn Amendments.queue(edit self, change: Change, edit events: List<Event>) {
 
 // Sends the unsent change, ends it, or leaves it to wait.
 pub fn Amendments.advance(edit self, done: Quantity, has_gap: Bool, edit events: List<Event>) {
+  claim @books(events) == (old self).books(old events).at_rest(done, has_gap)
   claim @is_at_rest(done, has_gap)
   claim every other: Change {
     @accounts_for(other, events) == (old self).accounts_for(other, old events)
@@ -218,4 +220,14 @@ pub spec fn Amendments.accounts_for(self, change: Change, events: [Event]) -> In
   (if @unsent == change { 1 } else { 0 })
     + @unanswered.count(request => request.change == change)
     + events.count(event => event is :ended(ended, _) and ended == change)
+}
+
+pub spec fn Amendments.books(self, events: [Event]) -> Books {
+  Books {
+    confirmed: @confirmed,
+    unanswered: @unanswered,
+    unsent: @unsent,
+    was_accepted: @was_accepted,
+    events,
+  }
 }
