@@ -208,6 +208,18 @@ pub fn Order.receive(edit self, report: Report) -> List<Event> fails Conflict {
     other == report.number or @inbox.heard(other) == (old @inbox).heard(other)
   }
 
+  // It takes the reports that are ready one at a time, as core/rulebook.stet says. That settles
+  // just what's confirmed, what's sent, how each change ends and how large each overrun is.
+  spec start = (old @amendments).books([])
+  spec counted = old @inbox.taken.size
+  claim if succeeds and known is none {
+    has_gap = @inbox.held.size > 0
+    @amendments.books(result)
+      == start.after_reports(@inbox.taken, counted)
+        .asking_for(@next_report(), has_gap)
+        .at_rest(@tally.done, has_gap)
+  }
+
   // Only a correction can lower the work done.
   claim @tally.done >= old @tally.done
     or @inbox.taken[(old @inbox.taken.size)..].any(news => news is :correction(_, _))
@@ -243,6 +255,7 @@ pub fn Order.receive(edit self, report: Report) -> List<Event> fails Conflict {
 
   while @inbox.take_next() is some(next) {
     decreases @inbox.held.size
+    invariant @amendments.books(events) == start.after_reports(@inbox.taken, counted)
     invariant @amendments.confirmed == (old self).confirmed()
       or @inbox.taken[(old @inbox.taken.size)..].has(:accepted(@amendments.confirmed.version))
     invariant @amendments.unsent == (old self).unsent()
@@ -263,9 +276,7 @@ pub fn Order.receive(edit self, report: Report) -> List<Event> fails Conflict {
     invariant @amendments.maximum(@tally.done) <= (old self).figures().maximum + overrun_in(events)
 
     spec earlier = @inbox.taken[..next.number - 1]
-    apply(next, proof_only(earlier), edit @amendments, edit @tally, edit events) catch flaw {
-      events.push(:unusable(next, flaw))
-    }
+    apply(next, proof_only(earlier), edit @amendments, edit @tally, edit events)
   }
 
   if @inbox.has_gap() { events.push(:missing(@inbox.next_number())) }
@@ -280,11 +291,12 @@ fn apply(
   edit amendments: Amendments,
   edit tally: Tally,
   edit events: List<Event>,
-) fails Flaw {
+) {
   proved require report.number == earlier.size + 1
   proved require tally.matches(earlier)
 
   claim tally.matches(earlier + [report.news])
+  claim amendments.books(events) == (old amendments).books(old events).after_report(report, earlier)
 
   // Nothing changes what's confirmed but the acceptance of an unanswered request, which always
   // does.
@@ -327,6 +339,8 @@ fn apply(
     :correction(number, amount) => tally.correct(number, amount)
     :accepted(id) => amendments.accept(id, tally.done, edit events)
     :refused(id, reason) => amendments.refuse(id, reason, tally.done, edit events)
+  } catch flaw {
+    events.push(:unusable(report, flaw))
   }
 
   if tally.done > allowed { events.push(:overrun(tally.done - allowed)) }

@@ -3,7 +3,8 @@
 
 import ./amendments { Confirmed }
 import ./events { Event, Outcome }
-import ./messages { Change, Quantity, Request }
+import ./messages { Change, News, Quantity, Report, ReportNumber, Request, RequestId }
+import ./tally { amounts_in, work_in }
 
 // Where an order's changes stand, and what the current call has told its caller so far.
 pub spec data Books {
@@ -18,6 +19,93 @@ pub spec data Books {
 pub spec fn Books.after_asking(self, change: Change) -> Books {
   books = if @unsent is some(older) { @telling(:ended(older, :replaced)) } else { self }
   Books { ..books, unsent: change }
+}
+
+// Goes through the performer's reports in order, apart from the first few that were counted before.
+pub spec fn Books.after_reports(self, sequence: [News], counted: Int) -> Books {
+  number = ReportNumber.of(sequence.size) else return self
+  if number <= counted { return self }
+  earlier = sequence[..number - 1]
+  @after_reports(earlier, counted)
+    .after_report(Report { number, news: sequence[number - 1] }, earlier)
+}
+
+pub spec fn Books.after_report(self, report: Report, earlier: [News]) -> Books {
+  match report.news {
+    :progress(amount) => @after_work(report, earlier, report.number, amount)
+    :correction(of, amount) => @after_work(report, earlier, of, amount)
+    :accepted(id) => match @unanswered.first_where(request => request.id == id) {
+      some(request) => @closing(request).after_acceptance(request, work_in(earlier))
+      none => @after_stray_answer(report, id, is_accepted: true)
+    }
+    :refused(id, reason) => match @unanswered.first_where(request => request.id == id) {
+      some(request) => @closing(request).after_refusal(request, reason, work_in(earlier))
+      none => @after_stray_answer(report, id, is_accepted: false)
+    }
+  }
+}
+
+// An overrun is the rise in the work done beyond what remained of the confirmed order.
+spec fn Books.after_work(
+  self,
+  report: Report,
+  earlier: [News],
+  of: Int,
+  amount: Quantity,
+) -> Books {
+  sequence = earlier + [report.news]
+  before = work_in(earlier)
+  remaining = if @confirmed.is_canceled { 0 } else { max(@confirmed.quantity - before, 0) }
+  excess = work_in(sequence) - before - remaining
+  match amounts_in(sequence).get(of - 1) {
+    some(some(counted)) if counted != amount => @telling(:unusable(report, :too_large))
+    some(some(_)) => if excess > 0 { @telling(:overrun(excess)) } else { self }
+    else => @telling(:unusable(report, :no_such_progress))
+  }
+}
+
+// This is the only rule that changes what's confirmed.
+spec fn Books.after_acceptance(self, request: Request, done: Quantity) -> Books {
+  books = @noting_acceptance(request.id)
+  match request.change {
+    :resize(total) => {
+      confirmed = Confirmed { ..@confirmed, version: request.id, quantity: total }
+      outcome: Outcome = if done > total { :overshot(done - total) } else { :accepted }
+      Books { ..books, confirmed }.telling(:ended(request.change, outcome))
+    }
+    :cancel => Books {
+      ..books,
+      confirmed: Confirmed { ..@confirmed, version: request.id, is_canceled: true },
+      unanswered: [],
+      events: @events
+        + [:ended(:cancel, :accepted)]
+        + @unanswered.map(other => Event.ended(other.change, :too_late)),
+    }
+  }
+}
+
+spec fn Books.after_refusal(self, request: Request, reason: Text, done: Quantity) -> Books {
+  if @has_overtaken(request.change, done) {
+    @telling(:ended(request.change, :too_late))
+  } else if request.change is :cancel and request.based_on < @confirmed.version {
+    @sending(:cancel)
+  } else {
+    @telling(:ended(request.change, :refused(reason)))
+  }
+}
+
+// An answer to anything but an unanswered request changes nothing.
+spec fn Books.after_stray_answer(self, report: Report, id: RequestId, is_accepted: Bool) -> Books {
+  match @was_accepted.get(id - 1) {
+    none => @telling(:unusable(report, :no_such_request))
+    some(known) if known != is_accepted => @telling(:unusable(report, :contradicts_answer))
+    some(_) => self
+  }
+}
+
+// While later reports are waiting, the caller is told which one they're waiting for.
+pub spec fn Books.asking_for(self, next: ReportNumber, has_gap: Bool) -> Books {
+  if has_gap { @telling(:missing(next)) } else { self }
 }
 
 // Each call finishes by ending the unsent change, sending it, or leaving it to wait.
@@ -56,6 +144,15 @@ spec fn Books.sending(self, change: Change) -> Books {
     unanswered: @unanswered + [request],
     was_accepted: @was_accepted + [false],
   }
+}
+
+spec fn Books.closing(self, request: Request) -> Books {
+  Books { ..self, unanswered: @unanswered.filter(other => other.id != request.id) }
+}
+
+spec fn Books.noting_acceptance(self, id: RequestId) -> Books {
+  if id > @was_accepted.size { return self }
+  Books { ..self, was_accepted: @was_accepted.with_item_at(id - 1, true) }
 }
 
 spec fn Books.telling(self, event: Event) -> Books { Books { ..self, events: @events + [event] } }
