@@ -4,11 +4,14 @@ pub module
 
 must not panic
 
+part proofs/between_reports
+
 import json { Json }
 import ./core/amendments { Amendments }
 import ./core/events as told
 import ./core/inbox { Inbox }
 import ./core/messages
+import ./core/promises
 import ./core/tally { Tally, work_in }
 
 pub type Quantity = messages.Quantity
@@ -221,16 +224,22 @@ pub fn Order.receive(edit self, report: Report) -> List<Event> fails Conflict {
   }
 
   // Only a correction can lower the work done.
-  claim @tally.done >= old @tally.done
-    or @inbox.taken[(old @inbox.taken.size)..].any(news => news is :correction(_, _))
+  claim @tally.done >= old @tally.done or promises.has_correction(@inbox.taken[counted..])
 
   claim if succeeds {
     @figures().maximum <= (old self).figures().maximum + overrun_in(result)
   }
 
-  // What's confirmed changes only by an acceptance.
-  claim @confirmed() == (old self).confirmed()
-    or @inbox.taken[(old @inbox.taken.size)..].has(:accepted(@confirmed().version))
+  // What's confirmed changes only by an acceptance, and the caller is told the truth about it.
+  spec before = (old self).confirmed()
+  claim promises.is_agreed(before, @confirmed(), start.unanswered, @inbox.taken[counted..])
+  claim if succeeds { promises.tells_of_acceptances(before, @confirmed(), result) }
+  claim if succeeds { promises.sends_on_version(@confirmed(), result) }
+
+  // A change that's called too late really is, unless a correction has since taken work back.
+  claim if succeeds and not promises.has_correction(@inbox.taken[counted..]) {
+    promises.is_right_about_lateness(@confirmed(), @tally.done, result)
+  }
 
   // A report sets off only the change that was waiting, or a second try at a cancellation.
   claim @unsent() is none or @unsent() == (old self).unsent()
@@ -256,8 +265,20 @@ pub fn Order.receive(edit self, report: Report) -> List<Event> fails Conflict {
   while @inbox.take_next() is some(next) {
     decreases @inbox.held.size
     invariant @amendments.books(events) == start.after_reports(@inbox.taken, counted)
-    invariant @amendments.confirmed == (old self).confirmed()
-      or @inbox.taken[(old @inbox.taken.size)..].has(:accepted(@amendments.confirmed.version))
+    invariant promises.is_agreed(
+      before,
+      @amendments.confirmed,
+      start.unanswered,
+      @inbox.taken[counted..],
+    )
+    invariant every request in @amendments.unanswered {
+      request.change is :cancel or start.unanswered.has(request)
+    }
+
+    invariant acceptances_stand(before, @amendments, events)
+    invariant versions_stand(@amendments, events)
+    invariant promises.has_correction(@inbox.taken[counted..])
+      or lateness_stands(@amendments, @tally.done, events)
     invariant @amendments.unsent == (old self).unsent()
     invariant (old @amendments).is_canceling() or not @amendments.is_canceling()
     invariant every event in events {
@@ -271,8 +292,7 @@ pub fn Order.receive(edit self, report: Report) -> List<Event> fails Conflict {
     }
 
     invariant @tally.matches(@inbox.taken)
-    invariant @tally.done >= old @tally.done
-      or @inbox.taken[(old @inbox.taken.size)..].any(news => news is :correction(_, _))
+    invariant @tally.done >= old @tally.done or promises.has_correction(@inbox.taken[counted..])
     invariant @amendments.maximum(@tally.done) <= (old self).figures().maximum + overrun_in(events)
 
     spec earlier = @inbox.taken[..next.number - 1]
@@ -310,6 +330,16 @@ fn apply(
         :cancel => Confirmed { ..before.confirmed, version: request.id, is_canceled: true }
       }
     }
+  }
+
+  claim every first: Confirmed {
+    if acceptances_stand(first, before, old events) { acceptances_stand(first, amendments, events) }
+  }
+
+  claim if versions_stand(before, old events) { versions_stand(amendments, events) }
+  claim if report.news is not :correction(_, _)
+      and lateness_stands(before, old tally.done, old events) {
+    lateness_stands(amendments, tally.done, events)
   }
 
   claim amendments.unsent == before.unsent

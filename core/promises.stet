@@ -1,0 +1,60 @@
+// What a caller must be able to trust after `receive`. These don't use the rulebook, so that they
+// don't share its mistakes. None of this is ever built.
+
+import ./amendments { Confirmed }
+import ./events { Event }
+import ./messages { News, Request }
+
+// Each difference from what was confirmed before was asked for, and accepted by one of the reports.
+pub spec fn is_agreed(
+  before: Confirmed,
+  now: Confirmed,
+  asked: [Request],
+  reports: [News],
+) -> Bool {
+  if now == before { return true }
+  is_quantity_agreed = now.quantity == before.quantity or any request in asked {
+    request.change == :resize(now.quantity) and reports.has(:accepted(request.id))
+  }
+
+  is_quantity_agreed
+    and (not now.is_canceled or asked.any(request => request.change is :cancel))
+    and not before.is_canceled
+    and now.version > before.version
+    and reports.has(:accepted(now.version))
+}
+
+// The caller hears of every change to the order, and of no acceptance that didn't change it.
+pub spec fn tells_of_acceptances(before: Confirmed, now: Confirmed, events: [Event]) -> Bool {
+  events.has(:ended(:cancel, :accepted)) == (now.is_canceled and not before.is_canceled)
+    and (now.quantity == before.quantity or events.any(event => accepted_total(event) is not none))
+    and every event in events {
+      if accepted_total(event) is some(total) { total == now.quantity }
+    }
+}
+
+pub spec fn accepted_total(event: Event) -> Int? {
+  if event is :ended(:resize(total), :accepted | :overshot(_)) { total } else { none }
+}
+
+// No request goes out on an old version. One that was accepted in the same call is the version.
+pub spec fn sends_on_version(now: Confirmed, events: [Event]) -> Bool {
+  every event in events {
+    if event is :send(request) { request.based_on == now.version or request.id == now.version }
+  }
+}
+
+// Each change that's called too late could no longer make a difference to the confirmed order.
+pub spec fn is_right_about_lateness(now: Confirmed, done: Int, events: [Event]) -> Bool {
+  now.is_canceled or every event in events {
+    match event {
+      :ended(:resize(total), :too_late) => total < done
+      :ended(:cancel, :too_late) => now.quantity <= done
+      else => true
+    }
+  }
+}
+
+pub spec fn has_correction(reports: [News]) -> Bool {
+  reports.any(news => news is :correction(_, _))
+}
