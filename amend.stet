@@ -12,6 +12,7 @@ import ./core/events as told
 import ./core/inbox { Inbox }
 import ./core/messages
 import ./core/promises
+import ./core/rulebook { Books }
 import ./core/tally { Tally, work_in }
 
 pub type Quantity = messages.Quantity
@@ -91,6 +92,13 @@ pub proof fn every_order_reads_back(order: Order) {
 
 pub Order is Equal
 
+// It makes no difference to the count in what order the reports arrived, or how often.
+pub proof fn arrival_is_ignored(a: Order, b: Order) {
+  require every number: ReportNumber { a.inbox.heard(number) == b.inbox.heard(number) }
+
+  claim a.next_report() == b.next_report() and a.figures().done == b.figures().done
+}
+
 // Starts to track an order that the performer has agreed to.
 pub fn Order.new(quantity: Quantity) -> Order {
   claim result.confirmed() == Confirmed { version: 0, quantity }
@@ -139,9 +147,11 @@ pub fn Order.next_report(self) -> ReportNumber {
 
 // Asks for a change, in place of any that hasn't been sent yet.
 pub fn Order.ask(edit self, change: Change) -> List<Event> {
+  claim terminates
+
   // It sends just the requests, and gives just the outcomes, that core/rulebook.stet calls for.
-  claim @amendments.books(result)
-    == (old @amendments).books([]).after_asking(change).at_rest(@tally.done, @inbox.held.size > 0)
+  claim @books(result)
+    == (old self).books([]).after_asking(change).at_rest(@figures().done, @inbox.held.size > 0)
 
   // Asking changes nothing that's confirmed or done.
   claim @confirmed() == (old self).confirmed()
@@ -202,6 +212,8 @@ pub fn Order.ask(edit self, change: Change) -> List<Event> {
 
 // Takes in a report. A repeat does nothing, and one that's early waits for those before it.
 pub fn Order.receive(edit self, report: Report) -> List<Event> fails Conflict {
+  claim terminates
+
   // Each report is kept under its own number, and only the first copy has any effect.
   spec known = (old @inbox).heard(report.number)
   claim fails == (known is some(news) and news != report.news)
@@ -213,14 +225,14 @@ pub fn Order.receive(edit self, report: Report) -> List<Event> fails Conflict {
 
   // It takes the reports that are ready one at a time, as core/rulebook.stet says. That settles
   // just what's confirmed, what's sent, how each change ends and how large each overrun is.
-  spec start = (old @amendments).books([])
+  spec start = (old self).books([])
   spec counted = old @inbox.taken.size
   claim if succeeds and known is none {
     has_gap = @inbox.held.size > 0
-    @amendments.books(result)
+    @books(result)
       == start.after_reports(@inbox.taken, counted)
         .asking_for(@next_report(), has_gap)
-        .at_rest(@tally.done, has_gap)
+        .at_rest(@figures().done, has_gap)
   }
 
   // Only a correction can lower the work done.
@@ -299,8 +311,12 @@ pub fn Order.receive(edit self, report: Report) -> List<Event> fails Conflict {
     apply(next, proof_only(earlier), edit @amendments, edit @tally, edit events)
   }
 
+  spec announced = overrun_in(events)
   if @inbox.has_gap() { events.push(:missing(@inbox.next_number())) }
   @amendments.advance(@tally.done, @inbox.has_gap(), edit events)
+
+  // The proof of the maximum takes minutes without this step.
+  prove overrun_in(events) == announced
   events
 }
 
@@ -377,6 +393,16 @@ fn apply(
 }
 
 // The claims are written in these terms.
+
+// This reads the order as a caller does, so that the claims cover those calls too.
+spec fn Order.books(self, events: [Event]) -> Books {
+  Books {
+    ..@amendments.books(events),
+    confirmed: @confirmed(),
+    unanswered: @unanswered(),
+    unsent: @unsent(),
+  }
+}
 
 pub spec fn overrun_in(events: [Event]) -> Int {
   events.sum(event => if event is :overrun(excess) { excess } else { 0 })

@@ -90,6 +90,7 @@ pub fn Amendments.queue(edit self, change: Change, edit events: List<Event>) {
 pub fn Amendments.advance(edit self, done: Quantity, has_gap: Bool, edit events: List<Event>) {
   claim @books(events) == (old self).books(old events).at_rest(done, has_gap)
   claim @is_at_rest(done, has_gap)
+  claim @maximum(done) <= (old self).maximum(done)
   claim every other: Change {
     @accounts_for(other, events) == (old self).accounts_for(other, old events)
   }

@@ -31,6 +31,8 @@ pub spec fn Books.after_reports(self, sequence: [News], counted: Int) -> Books {
 }
 
 pub spec fn Books.after_report(self, report: Report, earlier: [News]) -> Books {
+  opaque
+
   match report.news {
     :progress(amount) => @after_work(report, earlier, report.number, amount)
     :correction(of, amount) => @after_work(report, earlier, of, amount)
