@@ -11,6 +11,8 @@
   10 remain, even if a cancellation was too late in between. It never reopens a canceled order.
 - **Can an amendment change more than the quantity?** SPEC.md speaks only of quantities, so a change
   is a new total or a cancellation.
+- **Should a saved order that disagrees with its own reports be mended?** Here it's refused, since
+  nothing says which part is the damaged one.
 
 ## Rules that must always hold
 1. My order changes only when the performer confirms the change.
@@ -34,9 +36,10 @@
   the new version. If it's refused before that resize is answered, it ends there, and the resize
   stands.
 - An accepted cancellation ends an unanswered resize as too late.
-- A resize or a second cancellation that's asked for during a cancellation waits for its answer.
+- A resize or a second cancellation that's asked for during a cancellation waits for its answer,
+  unless the work overtakes it first.
 - A report that makes no sense uses up its number and has no other effect. That covers an answer to
   no request, an answer that contradicts an earlier one, and a correction of anything but an earlier
   progress report.
 - Progress that would take the work done past the largest Int is reported as unusable, and counts as
-  0 until it's corrected.
+  0 until it's corrected. A correction that would do so is unusable too, and the old amount stands.

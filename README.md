@@ -53,7 +53,8 @@ fn main() {
 Quantities are whole numbers from 0 up. Check one from outside with `Quantity.of(n)`, or read it as
 JSON. `Order`, `Request` and `Report` all work with `json.encode` and `json.decode`. Changes, outcomes
 and flaws print as plain words. An order keeps its reports, so it grows with them, but a call takes
-no longer for that.
+no longer for that. Reading a saved order recounts them, and fails if the order doesn't agree with
+them.
 
 One resize is sent at a time. Later changes wait, and only the newest is kept. A cancellation doesn't
 wait for a resize. Each change ends in one of these ways:
@@ -79,26 +80,47 @@ wait for a resize. Each change ends in one of these ways:
   correction, is counted and raises the maximum, and you get an `:overrun` event.
 
 ## What's proved
-- The confirmed order changes only when a report accepts an unanswered request, and then to just
-  what that request asked for.
+These hold for every order, including one that was read from JSON, and for any reports, even from a
+performer that breaks the rules above.
+
+- The confirmed order changes only when a report accepts an unanswered request, and then always, to
+  just what that request asked for. You're told of each such change.
 - Whatever reports follow, the work done stays within a maximum that you were given, plus any
   overruns that are announced, unless you ask for more than that maximum. An overrun is exactly the
   rise in the work done beyond what remained of the confirmed order.
 - A repeated report changes nothing. `done` is the sum of the progress reports up to the first
-  that's missing, each at its last corrected amount. An amount that would take the sum past the
-  largest Int is passed over.
+  that's missing, each at its last corrected amount, in whatever order they arrived. An amount that
+  would take the sum past the largest Int is passed over.
 - Only a correction lowers `done`. Asking for a change never does, and nor does an answer.
-- Each request builds on the version that's confirmed when it's made. Only your newest change is
-  sent, apart from a second try at a cancellation that had already gone out.
-- Every change is either still under way or has been reported as ended just once.
-- No call panics on values of its parameters' types.
+- Each request gets the next id, and builds on the version that's confirmed when it's made. Only your
+  newest change is sent, apart from a second try at a cancellation that had already gone out.
+- Every change is either still under way or has been reported as ended just once. It gets the outcome
+  in the table above. core/rulebook.stet has the exact rules, and `ask` and `receive` return just the
+  events that it calls for, including `:missing` and `:unusable`.
+- A change is called too late only if the work had passed its total, nothing was left to cancel, or
+  the order was canceled. A refused request that the work had overtaken is always called too late. So
+  is an unsent change, as soon as the work overtakes it and no report is known to be missing.
+- A change stays unsent only while it's behind an unanswered request.
+- Recounting a saved order, and checking that its parts agree, refuses no real order.
+- No call panics on values of its parameters' types, and `ask` and `receive` always finish.
+
+The proofs stop at what the order has been told. They can't show that the performer's reports are
+true, or that you pass on the requests and save the order. A saved order has no record of its first
+quantity or of what its answered requests asked for, so reading can't notice an edit that still
+adds up, such as a different quantity.
+
+## What's checked at run time
+- A `Quantity`, a report number or a request id from outside has to be in range.
+- A saved order is refused unless `done` and each amount match a recount of its reports, its next
+  report isn't among those that are waiting, a report accepted its confirmed version, its requests fit
+  together, and any unsent change has a reason to wait.
 
 ## What's only tested
-- Which outcome a change gets, including whether it was too late, and the `:missing` and `:unusable`
-  events.
 - That some outcome really reaches the maximum, against a search of all the outcomes.
 - That the figures match a simulated performer's own, over links that lose, repeat and reorder
   messages, and that every change ends once the links recover.
-- That an order reads back from JSON as it was saved. Reading checks that its totals and requests fit
-  together, but doesn't recount its reports.
-- Speed: test/long_order.stet takes one order through 1.4 million reports in about a second.
+- That the JSON text of an order or a message reads back as it was written, and keeps its form.
+- That another project can add the package, and that the example above prints what it says
+  (test/importing.sh). That also samples the words that changes, outcomes and flaws print as.
+- Speed: test/long_order.stet takes one order through 1.4 million reports, and then saves and reads
+  it, in about a second.
