@@ -1,4 +1,4 @@
-import amend { Confirmed, Figures, Order }
+import amend { Confirmed, Figures, Order, Report }
 import ./helpers { hear, sent }
 
 test "a cancellation keeps the work that was done while it was on its way" {
@@ -44,6 +44,37 @@ test "a cancellation that named an old version is sent again, once" {
   expect hear(edit order, :refused(2, "old version")) == [sent(3, based_on: 1, :cancel)]
   expect hear(edit order, :refused(3, "on the press"))
     == [:ended(:cancel, :refused("on the press"))]
+}
+
+test "a cancellation isn't sent again in front of a newer change" {
+  var order = Order.new(100)
+  newer: amend.Change = each(:resize(120), :cancel)
+  _ = order.ask(:resize(150))
+  _ = order.ask(:cancel)
+  _ = order.ask(newer)
+  _ = hear(edit order, :accepted(1))
+  expect hear(edit order, :refused(2, "old version"))
+    == [:ended(:cancel, :refused("old version")), sent(3, based_on: 1, newer)]
+}
+
+test "a second try at a cancellation is judged after all the reports that are ready" {
+  var order = Order.new(100)
+  _ = order.ask(:resize(80))
+  _ = order.ask(:cancel)
+  _ = hear(edit order, :accepted(1))
+  _ = hear(edit order, :progress(80))
+  refusal = Report { number: 3, news: :refused(2, "old version") }
+
+  var finished = copy order
+  expect finished.receive(refusal) == [:ended(:cancel, :too_late)]
+
+  var corrected = copy order
+  _ = corrected.receive(Report { number: 4, news: :correction(2, 8) })
+  expect corrected.receive(refusal) == [sent(3, based_on: 1, :cancel)]
+
+  // The report that's missing may be that correction.
+  _ = order.receive(Report { number: 5, news: :progress(1) })
+  expect order.receive(refusal) == [:missing(4), sent(3, based_on: 1, :cancel)]
 }
 
 test "a performer may accept a cancellation that named an old version" {
