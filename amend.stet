@@ -253,13 +253,25 @@ pub fn Order.receive(edit self, report: Report) -> List<Event> fails Conflict {
     promises.is_right_about_lateness(@confirmed(), @tally.done, result)
   }
 
-  // A report sets off only the change that was waiting, or a second try at a cancellation.
+  // A cancellation that named an old version isn't given up while work could remain, unless a newer
+  // change is there to take its place.
+  claim if succeeds
+      and start.unsent is none
+      and start.unanswered.any(request => request.based_on < before.version) {
+    @amendments.is_canceling()
+      or @confirmed().is_canceled
+      or (@figures().remaining == 0 and @inbox.held.is_empty())
+  }
+
+  // A report sets off only the newest change that's under way.
   claim @unsent() is none or @unsent() == (old self).unsent()
   claim if succeeds {
     every event in result {
       if event is :send(request) {
-        request.change == (old self).unsent()
-          or (request.change is :cancel and (old @amendments).is_canceling())
+        match start.unsent {
+          some(newest) => request.change == newest
+          none => request.change is :cancel and (old @amendments).is_canceling()
+        }
       }
     }
   }

@@ -137,7 +137,7 @@ fn Race.handle(edit self, events: [Event]) {
       :send(request) => {
         expect request.id == @requests.size + 1
         expect request.based_on == @order.confirmed().version
-        expect @open.has(request.change)
+        expect @open.last() == request.change
         expect request.change == @latest or @is_second_try(request)
         @requests.push(request)
       }
