@@ -31,10 +31,13 @@
 - A shrink to exactly the work done isn't too late, and a finished order can still be increased.
 - A change that's too late still replaces an unsent one.
 - The maximum includes an increase that hasn't been sent yet.
-- A refusal is reported as too late, whatever reason it gives, if the work had overtaken the request.
-- If a cancellation is refused after a resize that it crossed was accepted, it's sent once more on
-  the new version. If it's refused before that resize is answered, it ends there, and the resize
-  stands.
+- A refusal that ends a request is reported as too late, whatever reason it gives, if the work had
+  overtaken the request by then.
+- If a cancellation is refused after a resize that it crossed was accepted, it gets a second try on
+  the new version, which is judged like any unsent change. But if a newer change is waiting, the
+  cancellation ends there, even if that change then turns out to be too late.
+- A cancellation that's refused before the resize that it crossed is answered ends there, and the
+  resize stands.
 - An accepted cancellation ends an unanswered resize as too late.
 - A resize or a second cancellation that's asked for during a cancellation waits for its answer,
   unless the work overtakes it first.

@@ -92,14 +92,17 @@ performer that breaks the rules above.
   that's missing, each at its last corrected amount, in whatever order they arrived. An amount that
   would take the sum past the largest Int is passed over.
 - Only a correction lowers `done`. Asking for a change never does, and nor does an answer.
-- Each request gets the next id, and builds on the version that's confirmed when it's made. Only your
-  newest change is sent, apart from a second try at a cancellation that had already gone out.
+- Each request gets the next id, and builds on the version that's confirmed when it's made. Only the
+  newest change that's under way is sent.
+- A cancellation that was sent on what's now an old version gets a second try if it's refused, unless
+  a newer change is waiting, or nothing remains and no report is known to be missing.
 - Every change is either still under way or has been reported as ended just once. It gets the outcome
   in the table above. core/rulebook.stet has the exact rules, and `ask` and `receive` return just the
   events that it calls for, including `:missing` and `:unusable`.
 - A change is called too late only if the work had passed its total, nothing was left to cancel, or
-  the order was canceled. A refused request that the work had overtaken is always called too late. So
-  is an unsent change, as soon as the work overtakes it and no report is known to be missing.
+  the order was canceled. A refused request that the work had overtaken is called too late, unless it
+  gets that second try. So is an unsent change, as soon as the work overtakes it and no report is
+  known to be missing.
 - A change stays unsent only while it's behind an unanswered request.
 - Recounting a saved order, and checking that its parts agree, refuses no real order.
 - No call panics on values of its parameters' types, and `ask` and `receive` always finish.

@@ -246,7 +246,6 @@ pub fn Order.receive(edit self, report: Report) -> List<Event> fails Conflict {
   spec before = (old self).confirmed()
   claim promises.is_agreed(before, @confirmed(), start.unanswered, @inbox.taken[counted..])
   claim if succeeds { promises.tells_of_acceptances(before, @confirmed(), result) }
-  claim if succeeds { promises.sends_on_version(@confirmed(), result) }
 
   // A change that's called too late really is, unless a correction has since taken work back.
   claim if succeeds and not promises.has_correction(@inbox.taken[counted..]) {
@@ -263,12 +262,12 @@ pub fn Order.receive(edit self, report: Report) -> List<Event> fails Conflict {
       or (@figures().remaining == 0 and @inbox.held.is_empty())
   }
 
-  // A report sets off only the newest change that's under way.
+  // A report sets off only the newest change that's under way, on the version that's confirmed.
   claim @unsent() is none or @unsent() == (old self).unsent()
   claim if succeeds {
     every event in result {
       if event is :send(request) {
-        match start.unsent {
+        request.based_on == @confirmed().version and match start.unsent {
           some(newest) => request.change == newest
           none => request.change is :cancel and (old @amendments).is_canceling()
         }
@@ -300,16 +299,18 @@ pub fn Order.receive(edit self, report: Report) -> List<Event> fails Conflict {
     }
 
     invariant acceptances_stand(before, @amendments, events)
-    invariant versions_stand(@amendments, events)
     invariant promises.has_correction(@inbox.taken[counted..])
       or lateness_stands(@amendments, @tally.done, events)
-    invariant @amendments.unsent == (old self).unsent()
-    invariant (old @amendments).is_canceling() or not @amendments.is_canceling()
-    invariant every event in events {
-      if event is :send(request) {
-        request.change is :cancel and (old @amendments).is_canceling()
-      }
+    invariant @amendments.unsent == start.unsent or is_second_try(old @amendments, @amendments)
+    invariant if start.unsent is none
+        and start.unanswered.any(request => request.based_on < before.version) {
+      @amendments.confirmed.is_canceled
+        or @amendments.unsent == :cancel
+        or @amendments.unanswered.any(request => request.based_on < @amendments.confirmed.version)
     }
+
+    invariant (old @amendments).is_canceling() or not @amendments.is_canceling()
+    invariant every event in events { event is not :send(_) }
 
     invariant every change: Change {
       @amendments.accounts_for(change, events) == (old @amendments).accounts_for(change, [])
@@ -364,26 +365,19 @@ fn apply(
     if acceptances_stand(first, before, old events) { acceptances_stand(first, amendments, events) }
   }
 
-  claim if versions_stand(before, old events) { versions_stand(amendments, events) }
   claim if report.news is not :correction(_, _)
       and lateness_stands(before, old tally.done, old events) {
     lateness_stands(amendments, tally.done, events)
   }
 
-  claim amendments.unsent == before.unsent
+  claim amendments.unsent == before.unsent or is_second_try(before, amendments)
   claim before.is_canceling() or not amendments.is_canceling()
   claim every change: Change {
     amendments.accounts_for(change, events) == before.accounts_for(change, old events)
   }
 
   claim events.starts_with(old events)
-  claim every event in events[(old events.size)..] {
-    if event is :send(request) {
-      request.change is :cancel
-        and before.is_canceling()
-        and request.based_on == amendments.confirmed.version
-    }
-  }
+  claim every event in events[(old events.size)..] { event is not :send(_) }
 
   // An overrun is just the work beyond what was confirmed, and nothing else raises the maximum.
   claim overrun_in(events)

@@ -185,11 +185,12 @@ pub fn Amendments.refuse(
   }
 
   request = @close(id, is_accepted: false) else return
-  if @is_too_late(request.change, done) {
-    events.push(:ended(request.change, :too_late))
-  } else if request.based_on != @confirmed.version {
+  if request.based_on != @confirmed.version and @unsent is none {
     // This is a cancellation that crossed a resize's acceptance, and so named an old version.
-    @send(request.change, edit events)
+    // `advance` judges its second try as it does any unsent change.
+    @unsent = request.change
+  } else if @is_too_late(request.change, done) {
+    events.push(:ended(request.change, :too_late))
   } else {
     events.push(:ended(request.change, :refused(reason)))
   }

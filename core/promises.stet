@@ -37,13 +37,6 @@ pub spec fn accepted_total(event: Event) -> Int? {
   if event is :ended(:resize(total), :accepted | :overshot(_)) { total } else { none }
 }
 
-// No request goes out on an old version. One that was accepted in the same call is the version.
-pub spec fn sends_on_version(now: Confirmed, events: [Event]) -> Bool {
-  every event in events {
-    if event is :send(request) { request.based_on == now.version or request.id == now.version }
-  }
-}
-
 // Each change that's called too late could no longer make a difference to the confirmed order.
 pub spec fn is_right_about_lateness(now: Confirmed, done: Int, events: [Event]) -> Bool {
   now.is_canceled or every event in events {

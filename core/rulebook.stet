@@ -87,10 +87,10 @@ spec fn Books.after_acceptance(self, request: Request, done: Quantity) -> Books 
 }
 
 spec fn Books.after_refusal(self, request: Request, reason: Text, done: Quantity) -> Books {
-  if @has_overtaken(request.change, done) {
+  if request.change is :cancel and request.based_on < @confirmed.version and @unsent is none {
+    Books { ..self, unsent: :cancel }
+  } else if @has_overtaken(request.change, done) {
     @telling(:ended(request.change, :too_late))
-  } else if request.change is :cancel and request.based_on < @confirmed.version {
-    @sending(:cancel)
   } else {
     @telling(:ended(request.change, :refused(reason)))
   }

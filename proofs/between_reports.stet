@@ -11,19 +11,12 @@ spec fn acceptances_stand(before: Confirmed, now: Amendments, events: [Event]) -
       or events.all(event => promises.accepted_total(event) is none))
 }
 
-// After a second try at a cancellation, only its own acceptance can move the version.
-spec fn versions_stand(now: Amendments, events: [Event]) -> Bool {
-  every event in events {
-    if event is :send(request) {
-      request.change is :cancel
-        and if now.confirmed.is_canceled {
-          request.id == now.confirmed.version
-        } else {
-          request.based_on == now.confirmed.version
-            and now.unanswered.all(other => other == request)
-        }
-    }
-  }
+// A cancellation has gone back to being unsent, and nothing is in its way.
+spec fn is_second_try(before: Amendments, now: Amendments) -> Bool {
+  before.is_canceling()
+    and before.unsent is none
+    and now.unsent == :cancel
+    and now.unanswered.is_empty()
 }
 
 // After a cancellation is too late, no unanswered resize could leave more to do.

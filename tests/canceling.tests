@@ -57,6 +57,17 @@ test "a cancellation isn't sent again in front of a newer change" {
     == [:ended(:cancel, :refused("old version")), sent(3, based_on: 1, newer)]
 }
 
+test "a waiting change takes the place of a second try, even if it's then too late" {
+  var order = Order.new(100)
+  _ = order.ask(:resize(150))
+  _ = order.ask(:cancel)
+  _ = order.ask(:resize(50))
+  _ = hear(edit order, :accepted(1))
+  _ = order.receive(Report { number: 3, news: :refused(2, "old version") })
+  expect hear(edit order, :progress(60))
+    == [:ended(:cancel, :refused("old version")), :ended(:resize(50), :too_late)]
+}
+
 test "a second try at a cancellation is judged after all the reports that are ready" {
   var order = Order.new(100)
   _ = order.ask(:resize(80))
