@@ -1,4 +1,4 @@
-import amend { Conflict, Order, Report }
+import amend { Conflict, News, Order, Report }
 import ./helpers { hear }
 
 test "progress adds up" {
@@ -102,4 +102,16 @@ test "a correction that's too large to add leaves the amount as it was" {
   expect order.figures().done == 3
   expect hear(edit order, :correction(2, Int.max_value() - 1)) == [:overrun(Int.max_value() - 100)]
   expect order.figures().done == Int.max_value()
+}
+
+test "an answer that arrived before its request was made settles nothing" {
+  var order = Order.new(100)
+  report = Report { number: 2, news: each(News.accepted(1), News.refused(1, "no")) }
+  change: amend.Change = each(:resize(500), :cancel)
+  _ = order.receive(report)
+  _ = order.ask(change)
+  expect hear(edit order, :progress(10)) == [:unusable(report, :no_such_request)]
+  expect order.confirmed().version == 0 and order.unanswered().size == 1
+  expect order.receive(report) == []
+  expect hear(edit order, :accepted(1)) == [:ended(change, :accepted)]
 }
