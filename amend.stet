@@ -410,6 +410,8 @@ spec fn Order.books(self, events: [Event]) -> Books {
   }
 }
 
+pub spec fn Order.requests_made(self) -> Int { @books([]).was_accepted.size }
+
 pub spec fn overrun_in(events: [Event]) -> Int {
   events.sum(event => if event is :overrun(excess) { excess } else { 0 })
 }

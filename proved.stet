@@ -1,6 +1,7 @@
 // Rules about several calls. This file is only here for its proofs, and can't be imported.
 
-import ./amend { Change, Event, Order, Report, overrun_in }
+import ./amend { Change, Event, Order, Report, RequestId, overrun_in }
+import ./core/promises { answers }
 
 pub type Input = ask(Change) | receive(Report)
 
@@ -25,4 +26,31 @@ pub fn stays_within_maximum(edit order: Order, inputs: [Input]) -> List<Event> {
   }
 
   events
+}
+
+// Nothing that arrived before a request was made can settle it. Until an answer to it arrives, it
+// doesn't take effect, and it stays unanswered unless another request cancels the order.
+pub fn waits_for_its_answer(edit order: Order, id: RequestId, inputs: [Input]) {
+  proved require id > order.requests_made()
+  proved require every input in inputs {
+    if input is :receive(report) { not answers(report.news, id) }
+  }
+
+  claim is_unsettled(order, id)
+
+  for input in inputs {
+    invariant is_unsettled(order, id)
+
+    match input {
+      :ask(change) => _ = order.ask(change)
+      :receive(report) => _ = order.receive(report) catch _ { continue }
+    }
+  }
+}
+
+spec fn is_unsettled(order: Order, id: RequestId) -> Bool {
+  order.confirmed().version != id
+    and (id > order.requests_made()
+      or order.unanswered().any(request => request.id == id)
+      or order.confirmed().is_canceled)
 }

@@ -48,6 +48,10 @@ pub spec fn is_right_about_lateness(now: Confirmed, done: Int, events: [Event]) 
   }
 }
 
+pub spec fn answers(news: News, id: Int) -> Bool {
+  news is :accepted(answered) | :refused(answered, _) and answered == id
+}
+
 pub spec fn has_correction(reports: [News]) -> Bool {
   reports.any(news => news is :correction(_, _))
 }
