@@ -44,5 +44,7 @@
 - A report that makes no sense uses up its number and has no other effect. That covers an answer to
   no request, an answer that contradicts an earlier one, and a correction of anything but an earlier
   progress report.
+- An answer that arrives before its request is made is an answer to no request, even if a request has
+  been given that id by the time the answer has its turn.
 - Progress that would take the work done past the largest Int is reported as unusable, and counts as
   0 until it's corrected. A correction that would do so is unusable too, and the old amount stands.

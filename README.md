@@ -84,7 +84,8 @@ These hold for every order, including one that was read from JSON, and for any r
 performer that breaks the rules above.
 
 - The confirmed order changes only when a report accepts an unanswered request, and then always, to
-  just what that request asked for. You're told of each such change.
+  just what that request asked for. You're told of each such change. An answer that arrived before
+  its request was made doesn't count, and the request goes on waiting for its own.
 - Whatever reports follow, the work done stays within a maximum that you were given, plus any
   overruns that are announced, unless you ask for more than that maximum. An overrun is exactly the
   rise in the work done beyond what remained of the confirmed order.

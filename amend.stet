@@ -47,6 +47,9 @@ pub type Order { amendments: Amendments, inbox: Inbox, tally: Tally }
   // A report waits only while an earlier one is missing.
   claim not @inbox.held.has(@inbox.next_number())
 
+  // No report is lying in wait for a request that has yet to be made.
+  claim @inbox.has_marked(@amendments.requests_made())
+
   // The performer has accepted the version that's confirmed.
   claim @amendments.confirmed.version == 0
     or @inbox.taken.has(:accepted(@amendments.confirmed.version))
@@ -74,7 +77,12 @@ pub Order is StandIn {
   }
 
   fn from_stand_in(take saved: Saved) -> Order? {
-    Saved { amendments, inbox, tally } = take saved
+    Saved { amendments, inbox: saved_inbox, tally } = take saved
+
+    // Earlier versions of this package didn't save which answers were premature.
+    var inbox = saved_inbox
+    inbox.mark_premature(amendments.requests_made())
+
     if tally != Tally.of(inbox.taken) { return none }
     if inbox.held.has(inbox.next_number()) { return none }
 
@@ -159,6 +167,10 @@ pub fn Order.ask(edit self, change: Change) -> List<Event> {
 
   claim @figures().maximum <= (old self).figures().maximum or change == :resize(@figures().maximum)
 
+  claim every id: RequestId {
+    if (old self).is_unsettled(id) { @is_unsettled(id) }
+  }
+
   // Only the newest change is sent or kept to send.
   claim @unsent() is none or @unsent() == change
   claim every event in result {
@@ -223,6 +235,16 @@ pub fn Order.receive(edit self, report: Report) -> List<Event> fails Conflict {
     other == report.number or @inbox.heard(other) == (old @inbox).heard(other)
   }
 
+  // An answer is premature only if its request hadn't been made when it first arrived.
+  claim every number: ReportNumber {
+    @inbox.premature.has(number)
+      == if number == report.number and known is none {
+        report.news is :accepted(id) | :refused(id, _) and id > (old self).requests_made()
+      } else {
+        (old @inbox).premature.has(number)
+      }
+  }
+
   // It takes the reports that are ready one at a time, as core/rulebook.stet says. That settles
   // just what's confirmed, what's sent, how each change ends and how large each overrun is.
   spec start = (old self).books([])
@@ -230,7 +252,7 @@ pub fn Order.receive(edit self, report: Report) -> List<Event> fails Conflict {
   claim if succeeds and known is none {
     has_gap = @inbox.held.size > 0
     @books(result)
-      == start.after_reports(@inbox.taken, counted)
+      == start.after_reports(@inbox.taken, counted, @inbox.premature)
         .asking_for(@next_report(), has_gap)
         .at_rest(@figures().done, has_gap)
   }
@@ -246,6 +268,13 @@ pub fn Order.receive(edit self, report: Report) -> List<Event> fails Conflict {
   spec before = (old self).confirmed()
   claim promises.is_agreed(before, @confirmed(), start.unanswered, @inbox.taken[counted..])
   claim if succeeds { promises.tells_of_acceptances(before, @confirmed(), result) }
+
+  // A request is settled only by an answer to it, which is this report or one that was waiting.
+  claim every id: RequestId {
+    if not promises.answers(report.news, id) and not (old self).is_holding_answer(id) {
+      not @is_holding_answer(id) and (@is_unsettled(id) or not (old self).is_unsettled(id))
+    }
+  }
 
   // A change that's called too late really is, unless a correction has since taken work back.
   claim if succeeds and not promises.has_correction(@inbox.taken[counted..]) {
@@ -283,11 +312,12 @@ pub fn Order.receive(edit self, report: Report) -> List<Event> fails Conflict {
   }
 
   var events = List<Event>()
-  if not @inbox.add(report) { return events }
+  if not @inbox.add(report, @amendments.requests_made()) { return events }
 
   while @inbox.take_next() is some(next) {
     decreases @inbox.held.size
-    invariant @amendments.books(events) == start.after_reports(@inbox.taken, counted)
+    invariant @amendments.books(events)
+      == start.after_reports(@inbox.taken, counted, @inbox.premature)
     invariant promises.is_agreed(
       before,
       @amendments.confirmed,
@@ -296,6 +326,12 @@ pub fn Order.receive(edit self, report: Report) -> List<Event> fails Conflict {
     )
     invariant every request in @amendments.unanswered {
       request.change is :cancel or start.unanswered.has(request)
+    }
+
+    invariant every id: RequestId {
+      if not promises.answers(report.news, id) and not (old self).is_holding_answer(id) {
+        not holds_answer(@inbox, id) and stays_unsettled(id, old @amendments, @amendments)
+      }
     }
 
     invariant acceptances_stand(before, @amendments, events)
@@ -321,7 +357,8 @@ pub fn Order.receive(edit self, report: Report) -> List<Event> fails Conflict {
     invariant @amendments.maximum(@tally.done) <= (old self).figures().maximum + overrun_in(events)
 
     spec earlier = @inbox.taken[..next.number - 1]
-    apply(next, proof_only(earlier), edit @amendments, edit @tally, edit events)
+    is_premature = @inbox.premature.has(next.number)
+    apply(next, is_premature, proof_only(earlier), edit @amendments, edit @tally, edit events)
   }
 
   spec announced = overrun_in(events)
@@ -336,6 +373,7 @@ pub fn Order.receive(edit self, report: Report) -> List<Event> fails Conflict {
 // This takes the order's parts, since the order's own claims don't hold between two reports.
 fn apply(
   report: Report,
+  is_premature: Bool,
   earlier: ProofOnly<List<News>>,
   edit amendments: Amendments,
   edit tally: Tally,
@@ -345,19 +383,26 @@ fn apply(
   proved require tally.matches(earlier)
 
   claim tally.matches(earlier + [report.news])
-  claim amendments.books(events) == (old amendments).books(old events).after_report(report, earlier)
+  claim amendments.books(events)
+    == (old amendments).books(old events).after_report(report, earlier, is_premature)
 
   // Nothing changes what's confirmed but the acceptance of an unanswered request, which always
-  // does.
+  // does unless it was premature.
   spec before = old amendments
   claim amendments.confirmed == before.confirmed
     or before.unanswered.any(request => report.news == :accepted(request.id))
   claim every request in before.unanswered {
-    if report.news == :accepted(request.id) {
+    if report.news == :accepted(request.id) and not is_premature {
       amendments.confirmed == match request.change {
         :resize(total) => Confirmed { version: request.id, quantity: total }
         :cancel => Confirmed { ..before.confirmed, version: request.id, is_canceled: true }
       }
+    }
+  }
+
+  claim every id: RequestId {
+    if is_premature or not promises.answers(report.news, id) {
+      stays_unsettled(id, before, amendments)
     }
   }
 
@@ -389,6 +434,7 @@ fn apply(
   match report.news {
     :progress(amount) => tally.count(report.number, amount)
     :correction(number, amount) => tally.correct(number, amount)
+    :accepted(_) | :refused(_, _) if is_premature => fail Flaw.no_such_request
     :accepted(id) => amendments.accept(id, tally.done, edit events)
     :refused(id, reason) => amendments.refuse(id, reason, tally.done, edit events)
   } catch flaw {
@@ -411,6 +457,12 @@ spec fn Order.books(self, events: [Event]) -> Books {
 }
 
 pub spec fn Order.requests_made(self) -> Int { @books([]).was_accepted.size }
+
+pub spec fn Order.is_unsettled(self, id: RequestId) -> Bool {
+  promises.is_unsettled(id, @confirmed(), @unanswered(), @requests_made())
+}
+
+pub spec fn Order.is_holding_answer(self, id: RequestId) -> Bool { holds_answer(@inbox, id) }
 
 pub spec fn overrun_in(events: [Event]) -> Int {
   events.sum(event => if event is :overrun(excess) { excess } else { 0 })

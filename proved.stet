@@ -36,21 +36,14 @@ pub fn waits_for_its_answer(edit order: Order, id: RequestId, inputs: [Input]) {
     if input is :receive(report) { not answers(report.news, id) }
   }
 
-  claim is_unsettled(order, id)
+  claim order.is_unsettled(id)
 
   for input in inputs {
-    invariant is_unsettled(order, id)
+    invariant order.is_unsettled(id) and not order.is_holding_answer(id)
 
     match input {
       :ask(change) => _ = order.ask(change)
       :receive(report) => _ = order.receive(report) catch _ { continue }
     }
   }
-}
-
-spec fn is_unsettled(order: Order, id: RequestId) -> Bool {
-  order.confirmed().version != id
-    and (id > order.requests_made()
-      or order.unanswered().any(request => request.id == id)
-      or order.confirmed().is_canceled)
 }

@@ -77,6 +77,8 @@ fn Amendments.maximum_as_sent(self, done: Quantity) -> Quantity {
   most
 }
 
+pub fn Amendments.requests_made(self) -> Size { @was_accepted.size }
+
 pub fn Amendments.is_canceling(self) -> Bool {
   @unanswered.any(request => request.change is :cancel)
 }

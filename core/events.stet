@@ -43,7 +43,7 @@ pub Outcome is Shown {
 pub type Flaw =
   // It corrects something other than an earlier progress report.
   | no_such_progress
-  // It answers a request that was never sent.
+  // It answers a request that hadn't been sent when it arrived.
   | no_such_request
   // It accepts a request that had been turned down, or refuses one that had been accepted.
   | contradicts_answer

@@ -8,10 +8,14 @@ pub type Inbox {
   pub readonly taken: List<News>,
   // Reports that have arrived and haven't had their turn.
   pub readonly held: Map<ReportNumber, News>,
+  // Answers that arrived before their request was made. They can't be about a request that's given
+  // that id while they wait.
+  pub readonly premature: Set<ReportNumber> = Set(),
 }
   claim every number, _ in @held { number > @taken.size }
+  claim every number in @premature { number <= @taken.size or @held.has(number) }
 
-pub Inbox is Json
+pub Inbox is Json { omits_defaults = true }
 
 pub Inbox is Equal
 
@@ -31,14 +35,30 @@ pub fn Inbox.next_number(self) -> ReportNumber { @taken.size + 1 }
 pub fn Inbox.has_gap(self) -> Bool { not @held.is_empty() }
 
 // Holds a report until its turn. Returns false if it has arrived before.
-pub fn Inbox.add(edit self, report: Report) -> Bool fails Conflict {
+pub fn Inbox.add(edit self, report: Report, requests_made: Size) -> Bool fails Conflict {
   if (@taken.get(report.number - 1) else @held.get(report.number)) is some(known) {
     if known != report.news { fail Conflict { number: report.number } }
     return false
   }
 
   @held[report.number] = report.news
+  if is_premature(report.news, requests_made) { @premature.add(report.number) }
   true
+}
+
+// Marks each waiting answer to a request that hasn't been made, as `add` would have.
+pub fn Inbox.mark_premature(edit self, requests_made: Size) {
+  claim identical(@taken, old @taken) and identical(@held, old @held)
+  claim @has_marked(requests_made)
+  claim if (old self).has_marked(requests_made) { identical(self, old self) }
+
+  for number, news in @held {
+    if is_premature(news, requests_made) { @premature.add(number) }
+  }
+}
+
+fn is_premature(news: News, requests_made: Size) -> Bool {
+  news.answered() is some(id) and id > requests_made
 }
 
 // Returns the next report in the sequence, if it has arrived.
@@ -47,6 +67,12 @@ pub fn Inbox.take_next(edit self) -> Report? {
   news = try @held.swap_remove(number)
   @taken.push(news)
   Report { number, news }
+}
+
+pub spec fn Inbox.has_marked(self, requests_made: Int) -> Bool {
+  every number, news in @held {
+    @premature.has(number) or (news.answered() else 0) <= requests_made
+  }
 }
 
 // What the report with this number said, if it has arrived.

@@ -39,4 +39,12 @@ pub type News =
   | accepted(request: RequestId)
   | refused(request: RequestId, reason: Text)
 
+// The request that this accepts or refuses.
+pub fn News.answered(self) -> RequestId? {
+  match self {
+    :accepted(id) | :refused(id, _) => id
+    :progress(_) | :correction(_, _) => none
+  }
+}
+
 pub data Report is Json { number: ReportNumber, news: News }

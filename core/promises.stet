@@ -48,6 +48,17 @@ pub spec fn is_right_about_lateness(now: Confirmed, done: Int, events: [Event]) 
   }
 }
 
+// The request hasn't taken effect, and hasn't ended unless another has canceled the order.
+pub spec fn is_unsettled(
+  id: Int,
+  now: Confirmed,
+  unanswered: [Request],
+  requests_made: Int,
+) -> Bool {
+  now.version != id
+    and (id > requests_made or unanswered.any(request => request.id == id) or now.is_canceled)
+}
+
 pub spec fn answers(news: News, id: Int) -> Bool {
   news is :accepted(answered) | :refused(answered, _) and answered == id
 }

@@ -22,20 +22,26 @@ pub spec fn Books.after_asking(self, change: Change) -> Books {
 }
 
 // Goes through the performer's reports in order, apart from the first few that were counted before.
-pub spec fn Books.after_reports(self, sequence: [News], counted: Int) -> Books {
+pub spec fn Books.after_reports(
+  self,
+  sequence: [News],
+  counted: Int,
+  premature: Set<ReportNumber>,
+) -> Books {
   number = ReportNumber.of(sequence.size) else return self
   if number <= counted { return self }
   earlier = sequence[..number - 1]
-  @after_reports(earlier, counted)
-    .after_report(Report { number, news: sequence[number - 1] }, earlier)
+  @after_reports(earlier, counted, premature)
+    .after_report(Report { number, news: sequence[number - 1] }, earlier, premature.has(number))
 }
 
-pub spec fn Books.after_report(self, report: Report, earlier: [News]) -> Books {
+pub spec fn Books.after_report(self, report: Report, earlier: [News], is_premature: Bool) -> Books {
   opaque
 
   match report.news {
     :progress(amount) => @after_work(report, earlier, report.number, amount)
     :correction(of, amount) => @after_work(report, earlier, of, amount)
+    :accepted(_) | :refused(_, _) if is_premature => @telling(:unusable(report, :no_such_request))
     :accepted(id) => match @unanswered.first_where(request => request.id == id) {
       some(request) => @closing(request).after_acceptance(request, work_in(earlier))
       none => @after_stray_answer(report, id, is_accepted: true)

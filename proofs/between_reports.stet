@@ -26,3 +26,15 @@ spec fn lateness_stands(now: Amendments, done: Int, events: [Event]) -> Bool {
       if request.change is :resize(total) { total <= done }
     })
 }
+
+// A report that's waiting for its turn could settle this request.
+spec fn holds_answer(inbox: Inbox, id: RequestId) -> Bool {
+  any number, news in inbox.held {
+    promises.answers(news, id) and not inbox.premature.has(number)
+  }
+}
+
+spec fn stays_unsettled(id: RequestId, before: Amendments, now: Amendments) -> Bool {
+  promises.is_unsettled(id, now.confirmed, now.unanswered, now.requests_made())
+    or not promises.is_unsettled(id, before.confirmed, before.unanswered, before.requests_made())
+}

@@ -18,6 +18,21 @@ test "a saved order carries on where it left off" {
   expect order.figures().done == 25
 }
 
+test "a premature answer is still passed over after a restart" {
+  var order = Order.new(100)
+  report = Report { number: 2, news: :accepted(1) }
+  _ = order.receive(report)
+
+  // An earlier version would have saved this order without the mark.
+  text = json.encode(order)
+  expect text.contains(`"held":[[2,{"accepted":1}]],"premature":[2]}`)
+  order = json.decode<Order>(each(text, text.replace(`,"premature":[2]`, "")))
+
+  _ = order.ask(:cancel)
+  order = json.decode<Order>(json.encode(order))
+  expect hear(edit order, :progress(10)) == [:unusable(report, :no_such_request)]
+}
+
 test "a saved order that doesn't add up is refused" {
   (good, bad) = each(
     (`"done":30`, `"done":31`),
@@ -25,6 +40,7 @@ test "a saved order that doesn't add up is refused" {
     (`[[1,30]]`, `[[2,30]]`),
     (`[[1,30]]`, `[[1,9223372036854775807],[2,9223372036854775807]]`),
     (`"held":[[3`, `"held":[[1`),
+    (`{"accepted":1}]]`, `{"accepted":1}]],"premature":[2]`),
     (`"id":1`, `"id":2`),
     (`"based_on":0`, `"based_on":7`),
   )
