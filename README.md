@@ -53,8 +53,10 @@ fn main() {
 Quantities are whole numbers from 0 up. Check one from outside with `Quantity.of(n)`, or read it as
 JSON. `Order`, `Request` and `Report` all work with `json.encode` and `json.decode`. Changes, outcomes
 and flaws print as plain words. An order keeps its reports, so it grows with them, but a call takes
-no longer for that. Reading a saved order recounts them, and fails if the order doesn't agree with
-them.
+no longer for that. Reading a saved order recounts them, and fails if the work done doesn't match.
+
+Save the order after each `ask` or `receive`, even one that returns no events, since a change that
+has to wait is kept only in the order.
 
 One resize is sent at a time. Later changes wait, and only the newest is kept. A cancellation doesn't
 wait for a resize. Each change ends in one of these ways:
@@ -101,17 +103,18 @@ performer that breaks the rules above.
   in the table above. core/rulebook.stet has the exact rules, and `ask` and `receive` return just the
   events that it calls for, including `:missing` and `:unusable`.
 - A change is called too late only if the work had passed its total, nothing was left to cancel, or
-  the order was canceled. A refused request that the work had overtaken is called too late, unless it
-  gets that second try. So is an unsent change, as soon as the work overtakes it and no report is
-  known to be missing.
+  the order was canceled. A correction may take that work back afterward, even in the same call.
+- A refused request that the work had overtaken is called too late, unless it gets that second try.
+  So is an unsent change, as soon as the work overtakes it and no report is known to be missing.
 - A change stays unsent only while it's behind an unanswered request.
 - Recounting a saved order, and checking that its parts agree, refuses no real order.
 - No call panics on values of its parameters' types, and `ask` and `receive` always finish.
 
 The proofs stop at what the order has been told. They can't show that the performer's reports are
-true, or that you pass on the requests and save the order. A saved order has no record of its first
-quantity or of what its answered requests asked for, so reading can't notice an edit that still
-adds up, such as a different quantity.
+true, or that you pass on the requests and save the order. A mistaken answer that arrives after its
+request was made looks just like a real one. A saved order has no record of its first quantity or of
+what its answered requests asked for, so reading can't notice an edit that still adds up, such as a
+different quantity, or a cancellation or an unsent change that's been taken out.
 
 ## What's checked at run time
 - A `Quantity`, a report number or a request id from outside has to be in range.
