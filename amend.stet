@@ -316,6 +316,7 @@ pub fn Order.receive(edit self, report: Report) -> List<Event> fails Conflict {
 
   while @inbox.take_next() is some(next) {
     decreases @inbox.held.size
+    invariant counted <= @inbox.taken.size
     invariant @amendments.books(events)
       == start.after_reports(@inbox.taken, counted, @inbox.premature)
     invariant promises.is_agreed(
@@ -324,13 +325,11 @@ pub fn Order.receive(edit self, report: Report) -> List<Event> fails Conflict {
       start.unanswered,
       @inbox.taken[counted..],
     )
-    invariant every request in @amendments.unanswered {
-      request.change is :cancel or start.unanswered.has(request)
-    }
+    invariant every request in @amendments.unanswered { start.unanswered.has(request) }
 
     invariant every id: RequestId {
       if not promises.answers(report.news, id) and not (old self).is_holding_answer(id) {
-        not holds_answer(@inbox, id) and stays_unsettled(id, old @amendments, @amendments)
+        not @inbox.holds_answer(id) and stays_unsettled(id, old @amendments, @amendments)
       }
     }
 
@@ -345,7 +344,6 @@ pub fn Order.receive(edit self, report: Report) -> List<Event> fails Conflict {
         or @amendments.unanswered.any(request => request.based_on < @amendments.confirmed.version)
     }
 
-    invariant (old @amendments).is_canceling() or not @amendments.is_canceling()
     invariant every event in events { event is not :send(_) }
 
     invariant every change: Change {
@@ -358,7 +356,21 @@ pub fn Order.receive(edit self, report: Report) -> List<Event> fails Conflict {
 
     spec earlier = @inbox.taken[..next.number - 1]
     is_premature = @inbox.premature.has(next.number)
+
+    // These steps save long searches, which each importer would have to repeat.
+    spec so_far = @amendments.confirmed
+    prove start.after_reports(@inbox.taken, counted, @inbox.premature)
+      == @amendments.books(events).after_report(next, earlier, is_premature)
     apply(next, is_premature, proof_only(earlier), edit @amendments, edit @tally, edit events)
+    prove @inbox.taken[counted..] == earlier[counted..] + [next.news]
+    proof agreement_lasts(
+      before,
+      so_far,
+      @amendments.confirmed,
+      start.unanswered,
+      earlier[counted..],
+      next.news,
+    )
   }
 
   spec announced = overrun_in(events)
@@ -416,7 +428,7 @@ fn apply(
   }
 
   claim amendments.unsent == before.unsent or is_second_try(before, amendments)
-  claim before.is_canceling() or not amendments.is_canceling()
+  claim every request in amendments.unanswered { before.unanswered.has(request) }
   claim every change: Change {
     amendments.accounts_for(change, events) == before.accounts_for(change, old events)
   }
@@ -462,7 +474,7 @@ pub spec fn Order.is_unsettled(self, id: RequestId) -> Bool {
   promises.is_unsettled(id, @confirmed(), @unanswered(), @requests_made())
 }
 
-pub spec fn Order.is_holding_answer(self, id: RequestId) -> Bool { holds_answer(@inbox, id) }
+pub spec fn Order.is_holding_answer(self, id: RequestId) -> Bool { @inbox.holds_answer(id) }
 
 pub spec fn overrun_in(events: [Event]) -> Int {
   events.sum(event => if event is :overrun(excess) { excess } else { 0 })

@@ -2,6 +2,7 @@
 
 import json { Json }
 import ./messages { News, Report, ReportNumber }
+import ./promises { answers }
 
 pub type Inbox {
   // Reports 1, 2, 3 and so on. They're kept so that a repeat can be told from a conflict.
@@ -63,6 +64,13 @@ fn is_premature(news: News, requests_made: Size) -> Bool {
 
 // Returns the next report in the sequence, if it has arrived.
 pub fn Inbox.take_next(edit self) -> Report? {
+  claim every id: Int {
+    if not (old self).holds_answer(id) {
+      not @holds_answer(id)
+        and (result is not some(next) or @premature.has(next.number) or not answers(next.news, id))
+    }
+  }
+
   number = @next_number()
   news = try @held.swap_remove(number)
   @taken.push(news)
@@ -73,6 +81,11 @@ pub spec fn Inbox.has_marked(self, requests_made: Int) -> Bool {
   every number, news in @held {
     @premature.has(number) or (news.answered() else 0) <= requests_made
   }
+}
+
+// A report that's waiting for its turn could settle this request.
+pub spec fn Inbox.holds_answer(self, id: Int) -> Bool {
+  any number, news in @held { answers(news, id) and not @premature.has(number) }
 }
 
 // What the report with this number said, if it has arrived.

@@ -40,11 +40,21 @@ pub fn Tally.of(sequence: [News]) -> Tally {
 pub fn Tally.count(edit self, number: ReportNumber, amount: Quantity) fails Flaw {
   require not @amounts.has(number)
 
+  claim every earlier: [News] {
+    if (old self).matches(earlier) and number == earlier.size + 1 {
+      @matches(earlier + [:progress(amount)])
+    }
+  }
+
   @amounts[number] = 0
   @correct(number, amount)
 }
 
 pub fn Tally.correct(edit self, number: ReportNumber, amount: Quantity) fails Flaw {
+  claim every earlier: [News] {
+    if (old self).matches(earlier) { @matches(earlier + [:correction(number, amount)]) }
+  }
+
   before = @amounts.get(number) else fail :no_such_progress
   @done = (@done - before).checked_add(amount) else fail :too_large
   @amounts[number] = amount

@@ -3,6 +3,21 @@
 
 part of amend
 
+// What's been agreed so far, and one more report that's agreed, are agreed together.
+proof fn agreement_lasts(
+  before: Confirmed,
+  so_far: Confirmed,
+  now: Confirmed,
+  asked: [Request],
+  reports: [News],
+  news: News,
+) {
+  require promises.is_agreed(before, so_far, asked, reports)
+  require promises.is_agreed(so_far, now, asked, [news])
+
+  claim promises.is_agreed(before, now, asked, reports + [news])
+}
+
 // After a resize is accepted, no other is unanswered.
 spec fn acceptances_stand(before: Confirmed, now: Amendments, events: [Event]) -> Bool {
   promises.tells_of_acceptances(before, now.confirmed, events)
@@ -25,13 +40,6 @@ spec fn lateness_stands(now: Amendments, done: Int, events: [Event]) -> Bool {
     and (not events.has(:ended(:cancel, :too_late)) or every request in now.unanswered {
       if request.change is :resize(total) { total <= done }
     })
-}
-
-// A report that's waiting for its turn could settle this request.
-spec fn holds_answer(inbox: Inbox, id: RequestId) -> Bool {
-  any number, news in inbox.held {
-    promises.answers(news, id) and not inbox.premature.has(number)
-  }
 }
 
 spec fn stays_unsettled(id: RequestId, before: Amendments, now: Amendments) -> Bool {
