@@ -291,6 +291,18 @@ pub fn Order.receive(edit self, report: Report) -> List<Event> fails Conflict {
       or (@figures().remaining == 0 and @inbox.held.is_empty())
   }
 
+  // Nor is one that's behind a resize, unless the performer refuses the resize first and then it.
+  spec is_insisting = promises.is_canceling_behind_resize(start.unanswered, start.unsent)
+  claim if succeeds
+      and is_insisting
+      and not promises.refuses_in_order(start.unanswered, @inbox.taken[counted..]) {
+    not promises.tells_of_refused_cancellation(result)
+      and (@amendments.is_canceling()
+        or @unsent() == :cancel
+        or @confirmed().is_canceled
+        or (@figures().possible == 0 and @inbox.held.is_empty()))
+  }
+
   // A report sets off only the newest change that's under way, on the version that's confirmed.
   claim @unsent() is none or @unsent() == (old self).unsent()
   claim if succeeds {

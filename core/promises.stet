@@ -3,7 +3,7 @@
 
 import ./amendments { Confirmed }
 import ./events { Event }
-import ./messages { News, Request }
+import ./messages { Change, News, Request }
 
 // Each difference from what was confirmed before was asked for, and accepted by one of the reports.
 pub spec fn is_agreed(
@@ -46,6 +46,28 @@ pub spec fn is_right_about_lateness(now: Confirmed, done: Int, events: [Event]) 
       else => true
     }
   }
+}
+
+// A resize is unanswered, and the newest change is the only cancellation that's under way.
+pub spec fn is_canceling_behind_resize(unanswered: [Request], unsent: Change?) -> Bool {
+  match unanswered {
+    [_, second] => second.change is :cancel and unsent is none
+    [only] => only.change is :resize(_) and unsent == :cancel
+    else => false
+  }
+}
+
+// The reports refuse the first of two requests, and after that the second.
+pub spec fn refuses_in_order(asked: [Request], reports: [News]) -> Bool {
+  asked is [first, second] and any at in 0..reports.size {
+    refuses(reports[at], second.id) and reports[..at].any(news => refuses(news, first.id))
+  }
+}
+
+pub spec fn refuses(news: News, id: Int) -> Bool { news is :refused(refused, _) and refused == id }
+
+pub spec fn tells_of_refused_cancellation(events: [Event]) -> Bool {
+  events.any(event => event is :ended(:cancel, :refused(_)))
 }
 
 // The request hasn't taken effect, and hasn't ended unless another has canceled the order.

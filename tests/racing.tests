@@ -74,6 +74,11 @@ fn Performer.read(edit self, request: Request, is_willing: Bool) {
   @report(@answers[request.id])
 }
 
+// Whether it has yet to answer an earlier request.
+fn Performer.is_busy(self, request: Request) -> Bool {
+  @answers.count((id, _) => id < request.id) < request.id - 1
+}
+
 fn from_end(size: Int, pick: Int) -> Int? {
   if size == 0 { none } else { size - 1 - pick % size }
 }
@@ -240,4 +245,31 @@ test "a willing performer ends up with the last change, unless it was too late" 
   } else {
     expect performer.quantity == total or performer.done() > total or performer.is_canceled
   }
+}
+
+test "a cancellation stops a performer that takes one request at a time" (
+  before: List<Step>,
+  total: Small,
+  after: List<Step>,
+) {
+  // No work is taken back here, since that can reopen an order that was too late to cancel.
+  var race = Race.new(6)
+  for step in before {
+    if step is not :cancel | :recount(_, _) { race.run(step) }
+  }
+
+  race.run(:resize(total))
+  race.run(:cancel)
+  for step in after {
+    match step {
+      :read_request(pick, _) => if from_end(race.requests.size, pick) is some(at) {
+        race.run(:read_request(pick, is_willing: not race.performer.is_busy(race.requests[at])))
+      }
+      :resize(_) | :recount(_, _) => {}
+      else => race.run(step)
+    }
+  }
+
+  race.settle(is_willing: true)
+  expect race.performer.left() == 0
 }
