@@ -7,9 +7,6 @@
 - **Should a newer change call off a cancellation's second try?** Say you ask for 150, cancel, and
   then ask for 120, and the cancellation is refused for naming the old version. Here the 120 is sent,
   since a cancellation can't be undone. The alternative is to cancel again, and drop the 120.
-- **Should a cancellation that's refused while a resize is unanswered be tried again?** Here it isn't.
-  So with a performer that takes one request at a time, you're told that it was refused, and the
-  resize may still be accepted. The alternative is a second try once the resize is answered.
 - **Should the maximum allow for corrections?** A performer could correct a report by any amount, so
   no figure could. The maximum takes the reports so far as right. Work beyond the confirmed order is
   still counted, and is announced as an overrun.
@@ -36,6 +33,9 @@
 5. Every request that I send builds on the last version that the performer accepted.
 6. A change that I've replaced before it was sent is never sent.
 7. I'm told, once, how each of my changes ended, including when it came too late.
+8. If my newest change is a cancellation, a refusal that comes while my resize is unanswered never
+   ends it as refused.
+9. One cancellation of mine leads to two requests at most.
 
 ## Other rules
 - A report that's early changes no figure until those before it have arrived.
@@ -46,11 +46,11 @@
 - The maximum includes an increase that hasn't been sent yet.
 - A refusal that ends a request is reported as too late, whatever reason it gives, if the work had
   overtaken the request by then.
-- If a cancellation is refused after a resize that it crossed was accepted, it gets a second try on
-  the new version, which is judged like any unsent change. But if a newer change is waiting, the
-  cancellation ends there, even if that change then turns out to be too late.
-- A cancellation that's refused before the resize that it crossed is answered ends there, and the
-  resize stands.
+- If a newer change is waiting when a cancellation's refusal has its turn, the cancellation ends
+  there, even if that change then turns out to be too late. A newer change that has already ended
+  by then doesn't stop the second try.
+- Whether a resize was unanswered when a cancellation was refused goes by the reports' numbers, and
+  not by when they arrived. If the resize is refused first, the cancellation's refusal is final.
 - An accepted cancellation ends an unanswered resize as too late.
 - A resize or a second cancellation that's asked for during a cancellation waits for its answer,
   unless the work overtakes it first.

@@ -59,7 +59,11 @@ Save the order after each `ask` or `receive`, even one that returns no events, s
 has to wait is kept only in the order.
 
 One resize is sent at a time. Later changes wait, and only the newest is kept. A cancellation doesn't
-wait for a resize. Each change ends in one of these ways:
+wait for a resize. If it's refused while that resize is unanswered, or after that was accepted, it
+gets a second try, whatever the reason given. Until the resize is answered it's the `unsent()`
+change, and can be replaced or become too late like any other. A refusal of the second try is final.
+
+Each change ends in one of these ways:
 
 | Outcome | Meaning |
 |-|-|
@@ -67,7 +71,7 @@ wait for a resize. Each change ends in one of these ways:
 | `:overshot(excess)` | The performer confirmed a shrink, but had already done this much more. |
 | `:refused(reason)` | The performer turned it down. |
 | `:too_late` | The work had passed the new total, nothing was left to cancel, or the order was canceled. **A late shrink doesn't stop the order**, so cancel if you want that. |
-| `:replaced` | A newer change took its place before it was sent. |
+| `:replaced` | A newer change took its place before it was sent, or before its second try. |
 | `:unneeded` | The order was already that way. |
 
 ## What the performer has to do
@@ -99,12 +103,15 @@ performer that breaks the rules above.
   newest change that's under way is sent.
 - A cancellation that was sent on what's now an old version gets a second try if it's refused, unless
   a newer change is waiting, or nothing remains and no report is known to be missing.
+- A cancellation that's refused while a resize is unanswered doesn't end as refused, unless a newer
+  change is waiting. It's kept until the resize is answered and then sent again, unless you replace
+  it, or nothing could remain and no report is known to be missing.
 - Every change is either still under way or has been reported as ended just once. It gets the outcome
   in the table above. core/rulebook.stet has the exact rules, and `ask` and `receive` return just the
   events that it calls for, including `:missing` and `:unusable`.
 - A change is called too late only if the work had passed its total, nothing was left to cancel, or
   the order was canceled. A correction may take that work back afterward, even in the same call.
-- A refused request that the work had overtaken is called too late, unless it gets that second try.
+- A refused request that the work had overtaken is called too late, unless it's due a second try.
   So is an unsent change, as soon as the work overtakes it and no report is known to be missing.
 - A change stays unsent only while it's behind an unanswered request.
 - Recounting a saved order, and checking that its parts agree, refuses no real order.

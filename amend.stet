@@ -4,7 +4,7 @@ pub module
 
 must not panic
 
-part proofs/between_reports
+part proofs/between_reports, proofs/insisting
 
 import json { Json }
 import ./core/amendments { Amendments }
@@ -58,7 +58,8 @@ pub type Order { amendments: Amendments, inbox: Inbox, tally: Tally }
   claim match @amendments.unsent {
     some(:resize(total)) =>
       not @amendments.unanswered.is_empty() and (total >= @tally.done or @inbox.has_gap())
-    some(:cancel) => @amendments.is_canceling()
+    some(:cancel) => not @amendments.unanswered.is_empty()
+      and (@amendments.is_canceling() or @amendments.is_second_try)
       and (@amendments.maximum(@tally.done) > @tally.done or @inbox.has_gap())
     none => true
   }
@@ -304,7 +305,7 @@ pub fn Order.receive(edit self, report: Report) -> List<Event> fails Conflict {
   }
 
   // A report sets off only the newest change that's under way, on the version that's confirmed.
-  claim @unsent() is none or @unsent() == (old self).unsent()
+  claim @unsent() is none or @unsent() == start.unsent or (is_insisting and @unsent() == :cancel)
   claim if succeeds {
     every event in result {
       if event is :send(request) {
@@ -385,6 +386,7 @@ pub fn Order.receive(edit self, report: Report) -> List<Event> fails Conflict {
     )
   }
 
+  proof insistence_lasts(old @amendments, @inbox.taken, counted, @inbox.premature)
   spec announced = overrun_in(events)
   if @inbox.has_gap() { events.push(:missing(@inbox.next_number())) }
   @amendments.advance(@tally.done, @inbox.has_gap(), edit events)

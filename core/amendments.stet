@@ -14,6 +14,8 @@ pub type Amendments {
   pub readonly unanswered: List<Request>,
   // The latest change, while it waits for an earlier one to be answered.
   pub readonly unsent: Change?,
+  // The unsent change is a cancellation that has been refused once.
+  pub readonly is_second_try: Bool = false,
   // An entry for each request that's been sent, to check a repeated answer against.
   was_accepted: List<Bool>,
 }
@@ -45,7 +47,14 @@ pub type Amendments {
         and @unanswered.size == 1)
   }
 
-pub Amendments is Json
+  // A second try follows a refused request that was made after any that's still unanswered.
+  claim if @is_second_try {
+    @unsent == :cancel and every request in @unanswered {
+      request.change is :resize(_) and request.id < @was_accepted.size
+    }
+  }
+
+pub Amendments is Json { omits_defaults = true }
 
 pub Amendments is Equal
 
@@ -86,6 +95,7 @@ pub fn Amendments.is_canceling(self) -> Bool {
 pub fn Amendments.queue(edit self, change: Change, edit events: List<Event>) {
   if @unsent is some(older) { events.push(:ended(older, :replaced)) }
   @unsent = change
+  @is_second_try = false
 }
 
 // Sends the unsent change, ends it, or leaves it to wait.
@@ -106,12 +116,17 @@ pub fn Amendments.advance(edit self, done: Quantity, has_gap: Bool, edit events:
 
   change = @unsent else return
   if @outcome_without_sending(change, done, has_gap) is some(outcome) {
-    @unsent = none
+    @clear_unsent()
     events.push(:ended(change, outcome))
   } else if @can_send(change) {
-    @unsent = none
+    @clear_unsent()
     @send(change, edit events)
   }
+}
+
+fn Amendments.clear_unsent(edit self) {
+  @unsent = none
+  @is_second_try = false
 }
 
 // Whether `advance` has nothing to do.
@@ -147,6 +162,8 @@ fn Amendments.can_send(self, change: Change) -> Bool {
   match change {
     // Until the last request is answered, nobody knows which version this should build on.
     :resize(_) => @unanswered.is_empty()
+    // A performer that's still considering the resize would only refuse this again.
+    :cancel if @is_second_try => @unanswered.is_empty()
     // Work goes on while a cancellation waits, so it doesn't wait for a resize to be answered.
     :cancel => not @is_canceling()
   }
@@ -187,10 +204,13 @@ pub fn Amendments.refuse(
   }
 
   request = @close(id, is_accepted: false) else return
-  if request.based_on != @confirmed.version and @unsent is none {
-    // This is a cancellation that crossed a resize's acceptance, and so named an old version.
-    // `advance` judges its second try as it does any unsent change.
-    @unsent = request.change
+
+  // The performer may only be busy with a resize, or have accepted one and moved to a new version.
+  crossed_resize = not @unanswered.is_empty() or request.based_on != @confirmed.version
+  if request.change is :cancel and crossed_resize and @unsent is none {
+    // `advance` judges the second try as it does any unsent change.
+    @unsent = :cancel
+    @is_second_try = true
   } else if @is_too_late(request.change, done) {
     events.push(:ended(request.change, :too_late))
   } else {
@@ -199,7 +219,7 @@ pub fn Amendments.refuse(
 }
 
 fn Amendments.send(edit self, change: Change, edit events: List<Event>) {
-  proved require @can_send(change) and not @confirmed.is_canceled
+  proved require @can_send(change) and not @confirmed.is_canceled and not @is_second_try
 
   @was_accepted.push(false)
   request = Request { id: @was_accepted.size, based_on: @confirmed.version, change }
@@ -231,6 +251,7 @@ pub spec fn Amendments.books(self, events: [Event]) -> Books {
     confirmed: @confirmed,
     unanswered: @unanswered,
     unsent: @unsent,
+    is_second_try: @is_second_try,
     was_accepted: @was_accepted,
     events,
   }

@@ -21,7 +21,7 @@ pub type Outcome =
   | refused(reason: Text)
   // The work had passed the new total, or nothing was left to cancel, or the order was canceled.
   | too_late
-  // A newer change took its place before it was sent.
+  // A newer change took its place before it was sent, or before its second try.
   | replaced
   // It wasn't sent, because the order was already that way.
   | unneeded

@@ -11,6 +11,7 @@ pub spec data Books {
   confirmed: Confirmed,
   unanswered: List<Request>,
   unsent: Change?,
+  is_second_try: Bool,
   was_accepted: List<Bool>,
   events: List<Event>,
 }
@@ -18,7 +19,7 @@ pub spec data Books {
 // A change takes the place of any that hasn't been sent.
 pub spec fn Books.after_asking(self, change: Change) -> Books {
   books = if @unsent is some(older) { @telling(:ended(older, :replaced)) } else { self }
-  Books { ..books, unsent: change }
+  Books { ..books, unsent: change, is_second_try: false }
 }
 
 // Goes through the performer's reports in order, apart from the first few that were counted before.
@@ -92,9 +93,13 @@ spec fn Books.after_acceptance(self, request: Request, done: Quantity) -> Books 
   }
 }
 
+// A cancellation gets a second try if it named an old version or a resize is unanswered, unless a
+// newer change is waiting.
 spec fn Books.after_refusal(self, request: Request, reason: Text, done: Quantity) -> Books {
-  if request.change is :cancel and request.based_on < @confirmed.version and @unsent is none {
-    Books { ..self, unsent: :cancel }
+  if request.change is :cancel
+      and (request.based_on < @confirmed.version or @is_resizing())
+      and @unsent is none {
+    Books { ..self, unsent: :cancel, is_second_try: true }
   } else if @has_overtaken(request.change, done) {
     @telling(:ended(request.change, :too_late))
   } else {
@@ -119,12 +124,14 @@ pub spec fn Books.asking_for(self, next: ReportNumber, has_gap: Bool) -> Books {
 // Each call finishes by ending the unsent change, sending it, or leaving it to wait.
 pub spec fn Books.at_rest(self, done: Quantity, has_gap: Bool) -> Books {
   change = @unsent else return self
-  rest = Books { ..self, unsent: none }
+  rest = Books { ..self, unsent: none, is_second_try: false }
   if @confirmed.is_canceled {
     rest.telling(:ended(change, if change is :cancel { :unneeded } else { :too_late }))
   } else if @has_overtaken(change, done) and not has_gap {
     rest.telling(:ended(change, :too_late))
   } else if @unanswered.any(request => change is :resize(_) or request.change is :cancel) {
+    self
+  } else if @is_second_try and @is_resizing() {
     self
   } else if change == :resize(@confirmed.quantity) {
     rest.telling(:ended(change, :unneeded))
@@ -132,6 +139,8 @@ pub spec fn Books.at_rest(self, done: Quantity, has_gap: Bool) -> Books {
     rest.sending(change)
   }
 }
+
+spec fn Books.is_resizing(self) -> Bool { @unanswered.any(request => request.change is :resize(_)) }
 
 // Whether the work has passed a new total, or has left nothing to cancel.
 spec fn Books.has_overtaken(self, change: Change, done: Quantity) -> Bool {

@@ -26,12 +26,9 @@ spec fn acceptances_stand(before: Confirmed, now: Amendments, events: [Event]) -
       or events.all(event => promises.accepted_total(event) is none))
 }
 
-// A cancellation has gone back to being unsent, and nothing is in its way.
+// A cancellation has gone back to being unsent.
 spec fn is_second_try(before: Amendments, now: Amendments) -> Bool {
-  before.is_canceling()
-    and before.unsent is none
-    and now.unsent == :cancel
-    and now.unanswered.is_empty()
+  before.is_canceling() and before.unsent is none and now.is_second_try
 }
 
 // After a cancellation is too late, no unanswered resize could leave more to do.

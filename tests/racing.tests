@@ -90,6 +90,8 @@ type Race {
   // The changes that have been asked for and haven't ended, and the latest that was asked for.
   open: List<Change> = [],
   latest: Change? = none,
+  // The last request was a cancellation that went out while a resize was unanswered.
+  may_try_again: Bool = false,
   // The lowest maximum that's been shown since the customer last asked for more.
   promised: Int,
 }
@@ -143,7 +145,8 @@ fn Race.handle(edit self, events: [Event]) {
         expect request.id == @requests.size + 1
         expect request.based_on == @order.confirmed().version
         expect @open.last() == request.change
-        expect request.change == @latest or @is_second_try(request)
+        expect request.change == @latest or (request.change is :cancel and @may_try_again)
+        @may_try_again = @order.unanswered().size == 2
         @requests.push(request)
       }
       :ended(change, _) => _ = @open.remove(@open.find(change) else panic("{change} ended twice"))
@@ -151,13 +154,6 @@ fn Race.handle(edit self, events: [Event]) {
       :overrun(_) | :unusable(_, _) => panic("an honest performer caused {event}")
     }
   }
-}
-
-fn Race.is_second_try(self, request: Request) -> Bool {
-  request.change is :cancel
-    and @requests.last() is some(first)
-    and first.change is :cancel
-    and first.based_on < request.based_on
 }
 
 fn Race.check_figures(edit self) {

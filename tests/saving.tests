@@ -79,6 +79,36 @@ test "a saved order that's holding back a change for no reason is refused" {
   expect json.decode<Order>(without_gap.replace(good, bad)) fails json.Error { .. }
 }
 
+test "a saved order says that a cancellation is waiting for its second try, and can't pretend to" {
+  var order = Order.new(100)
+  _ = order.ask(:resize(500))
+  _ = order.ask(:cancel)
+  _ = hear(edit order, :refused(2, "busy"))
+  text = json.encode(order)
+  expect text.contains(`"unsent":"cancel","is_second_try":true,"was_accepted":[false,false]}`)
+
+  (good, bad) = each(
+    (`"unsent":"cancel",`, ""),
+    (`"is_second_try":true,`, ""),
+    (`"unsent":"cancel"`, `"unsent":{"resize":80}`),
+    (`[false,false]`, `[false]`),
+    (`[{"id":1,"based_on":0,"change":{"resize":500}}]`, "[]"),
+  )
+
+  expect json.decode<Order>(text.replace(good, bad)) fails json.Error { .. }
+}
+
+test "a cancellation that an earlier version ended behind a resize stays ended" {
+  var order = json.decode<Order>(
+    `{"amendments":{"confirmed":{"version":0,"quantity":100,"is_canceled":false},`
+      + `"unanswered":[{"id":1,"based_on":0,"change":{"resize":500}}],`
+      + `"was_accepted":[false,false]},`
+      + `"inbox":{"taken":[{"refused":[2,"busy"]}],"held":[]},"tally":{"amounts":[],"done":0}}`
+  )
+
+  expect hear(edit order, :accepted(1)) == [:ended(:resize(500), :accepted)]
+}
+
 test "a saved order with a version that the performer never accepted is refused" {
   var order = Order.new(100)
   _ = order.ask(:resize(90))
