@@ -106,6 +106,7 @@ performer that breaks the rules above.
 - A cancellation that's refused while a resize is unanswered doesn't end as refused, unless a newer
   change is waiting. It's kept until the resize is answered and then sent again, unless you replace
   it, or nothing could remain and no report is known to be missing.
+- Once you cancel, at most two cancellations are sent before you cancel again.
 - Every change is either still under way or has been reported as ended just once. It gets the outcome
   in the table above. core/rulebook.stet has the exact rules, and `ask` and `receive` return just the
   events that it calls for, including `:missing` and `:unusable`.

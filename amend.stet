@@ -4,7 +4,7 @@ pub module
 
 must not panic
 
-part proofs/between_reports, proofs/insisting
+part proofs/between_reports, proofs/insisting, proofs/two_tries
 
 import json { Json }
 import ./core/amendments { Amendments }
@@ -217,6 +217,10 @@ pub fn Order.ask(edit self, change: Change) -> List<Event> {
       == (old @amendments).accounts_for(other, []) + if other == change { 1 } else { 0 }
   }
 
+  // A cancellation starts with two tries, and a resize adds none.
+  claim promises.cancellations_in(result) + @tries_left()
+    <= if change is :cancel { 2 } else { (old self).tries_left() }
+
   var events = List<Event>()
   @amendments.queue(change, edit events)
   @amendments.advance(@tally.done, @inbox.has_gap(), edit events)
@@ -317,6 +321,10 @@ pub fn Order.receive(edit self, report: Report) -> List<Event> fails Conflict {
     }
   }
 
+  // Each cancellation that's sent uses up a try, and no report adds one.
+  claim @tries_left() + (if succeeds { promises.cancellations_in(result) } else { 0 })
+    <= (old self).tries_left()
+
   // No change is lost or ends twice.
   claim if succeeds {
     every change: Change {
@@ -387,6 +395,7 @@ pub fn Order.receive(edit self, report: Report) -> List<Event> fails Conflict {
   }
 
   proof insistence_lasts(old @amendments, @inbox.taken, counted, @inbox.premature)
+  proof reports_add_no_tries(old @amendments, @inbox.taken, counted, @inbox.premature)
   spec announced = overrun_in(events)
   if @inbox.has_gap() { events.push(:missing(@inbox.next_number())) }
   @amendments.advance(@tally.done, @inbox.has_gap(), edit events)
@@ -489,6 +498,8 @@ pub spec fn Order.is_unsettled(self, id: RequestId) -> Bool {
 }
 
 pub spec fn Order.is_holding_answer(self, id: RequestId) -> Bool { @inbox.holds_answer(id) }
+
+pub spec fn Order.tries_left(self) -> Int { tries_left(@books([])) }
 
 pub spec fn overrun_in(events: [Event]) -> Int {
   events.sum(event => if event is :overrun(excess) { excess } else { 0 })

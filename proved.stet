@@ -1,7 +1,7 @@
 // Rules about several calls. This file is only here for its proofs, and can't be imported.
 
 import ./amend { Change, Event, Order, Report, RequestId, overrun_in }
-import ./core/promises { answers }
+import ./core/promises { answers, cancellations_in }
 
 pub type Input = ask(Change) | receive(Report)
 
@@ -46,4 +46,23 @@ pub fn waits_for_its_answer(edit order: Order, id: RequestId, inputs: [Input]) {
       :receive(report) => _ = order.receive(report) catch _ { continue }
     }
   }
+}
+
+// A cancellation leads to two requests at most, whatever follows, until the customer cancels again.
+pub fn tries_twice_at_most(edit order: Order, inputs: [Input]) -> List<Event> {
+  proved require not inputs.has(:ask(:cancel))
+
+  claim cancellations_in(result) <= 2
+
+  var events = order.ask(:cancel)
+  for input in inputs {
+    invariant cancellations_in(events) + order.tries_left() <= 2
+
+    match input {
+      :ask(change) => events.append(order.ask(change))
+      :receive(report) => events.append(order.receive(report) catch _ { continue })
+    }
+  }
+
+  events
 }

@@ -88,3 +88,7 @@ pub spec fn answers(news: News, id: Int) -> Bool {
 pub spec fn has_correction(reports: [News]) -> Bool {
   reports.any(news => news is :correction(_, _))
 }
+
+pub spec fn cancellations_in(events: [Event]) -> Int {
+  events.count(event => event is :send(request) and request.change is :cancel)
+}
