@@ -1,4 +1,4 @@
-import amend { Event, News, Order, Report, Request }
+import amend { Event, Figures, News, Order, Report, Request }
 import json
 import ./helpers { hear, sent }
 
@@ -130,6 +130,20 @@ test "a saved order with a version that the performer never accepted is refused"
 test "a saved order that's canceled without a request is refused" {
   canceled = json.encode(Order.new(100)).replace(`"is_canceled":false`, `"is_canceled":true`)
   expect json.decode<Order>(canceled) fails json.Error { .. }
+}
+
+test "a saved order that doesn't say whether it's canceled is refused" {
+  var order = Order.new(100)
+  _ = hear(edit order, :progress(30))
+  _ = order.ask(:cancel)
+  _ = hear(edit order, :accepted(1))
+  text = json.encode(order)
+  restored = json.decode<Order>(text)
+  expect restored.confirmed().is_canceled
+  expect restored.figures() == Figures { done: 30, remaining: 0, possible: 0, maximum: 30 }
+
+  expect json.decode<Order>(text.replace(`,"is_canceled":true`, "")) fails json.Error { .. }
+  expect json.decode<Order>(saved.replace(`,"is_canceled":false`, "")) fails json.Error { .. }
 }
 
 type Few = Int where 1 <= it <= 3
