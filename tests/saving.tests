@@ -154,17 +154,37 @@ test "an order reads back as it was saved, whatever the performer has said" (
 ) {
   var order = Order.new(2)
   for (step, is_early) in steps {
-    number = order.next_report() + if is_early { 1 } else { 0 }
-    _ = match step {
-      :resize(total) => order.ask(:resize(total))
-      :cancel => order.ask(:cancel)
-      :progress(amount) => offer(edit order, number, :progress(amount))
-      :correct(of, amount) => offer(edit order, number, :correction(of, amount))
-      :accept(id) => offer(edit order, number, :accepted(id))
-      :refuse(id) => offer(edit order, number, :refused(id, "no"))
-    }
-
+    run(edit order, step, is_early)
     expect json.decode<Order>(json.encode(order)) == order
+  }
+}
+
+test "a saved order that has lost a field is refused" (steps: List<(Step, Bool)>) {
+  var order = Order.new(2)
+  for (step, is_early) in steps { run(edit order, step, is_early) }
+
+  text = json.encode(order)
+  for at in 0..text.size {
+    if not text[at..].starts_with(`":`) { continue }
+
+    // Undamaged saves leave these two out, so no reader could miss them.
+    (_, name) = text[..at].cut_last('"')
+    if name == "unsent" or name == "premature" { continue }
+
+    // A reader skips a field whose name it doesn't know.
+    expect json.decode<Order>("{text[..at]}_lost{text[at..]}") fails json.Error { .. }
+  }
+}
+
+fn run(edit order: Order, step: Step, is_early: Bool) {
+  number = order.next_report() + if is_early { 1 } else { 0 }
+  _ = match step {
+    :resize(total) => order.ask(:resize(total))
+    :cancel => order.ask(:cancel)
+    :progress(amount) => offer(edit order, number, :progress(amount))
+    :correct(of, amount) => offer(edit order, number, :correction(of, amount))
+    :accept(id) => offer(edit order, number, :accepted(id))
+    :refuse(id) => offer(edit order, number, :refused(id, "no"))
   }
 }
 
