@@ -18,8 +18,8 @@
   is a new total or a cancellation.
 - **Should a saved order that disagrees with its own reports be mended?** Here it's refused, since
   nothing says which part is the damaged one.
-- **Should a saved order carry a checksum?** Here it doesn't. One that has lost its `is_canceled` or
-  `unsent` field still reads, as an open order or one with no change waiting.
+- **Should a saved order carry a checksum?** Here it doesn't. One that has lost its `unsent` field
+  can still read, as an order with no change waiting.
 - **Should there be a limit on how early a report can be?** Here there's none. One stray report
   numbered 9,999,999 leaves a gap for the rest of the order's life, so each later report brings a
   `:missing`, and the performer is left to judge what's too late.

@@ -122,7 +122,7 @@ The proofs stop at what the order has been told. They can't show that the perfor
 true, or that you pass on the requests and save the order. A mistaken answer that arrives after its
 request was made looks just like a real one. A saved order has no record of its first quantity or of
 what its answered requests asked for, so reading can't notice an edit that still adds up, such as a
-different quantity, or a cancellation or an unsent change that's been taken out.
+different quantity, `is_canceled` set to false, or an unsent change that's been taken out.
 
 ## What's checked at run time
 - A `Quantity`, a report number or a request id from outside has to be in range.
@@ -135,6 +135,8 @@ different quantity, or a cancellation or an unsent change that's been taken out.
 - That the figures match a simulated performer's own, over links that lose, repeat and reorder
   messages, and that every change ends once the links recover.
 - That the JSON text of an order or a message reads back as it was written, and keeps its form.
+- That a saved order that has lost a field is refused. The exceptions are `unsent` and `premature`,
+  which undamaged saves can lack too.
 - That another project can add the package, and that the example above prints what it says
   (test/importing.sh). That also samples the words that changes, outcomes and flaws print as.
 - Speed: test/long_order.stet takes one order through 1.4 million reports, and then saves and reads

@@ -8,6 +8,20 @@ import ./rulebook { Books }
 // The order as the performer last confirmed it.
 pub data Confirmed { version: Version, quantity: Quantity, is_canceled: Bool = false }
 
+// The same with no default, so that a save that has lost `is_canceled` can't reopen the order.
+data SavedConfirmed { version: Version, quantity: Quantity, is_canceled: Bool }
+
+pub Confirmed is StandIn {
+  fn stand_in(self) -> SavedConfirmed {
+    SavedConfirmed { version: @version, quantity: @quantity, is_canceled: @is_canceled }
+  }
+
+  fn from_stand_in(take saved: SavedConfirmed) -> Confirmed? {
+    SavedConfirmed { version, quantity, is_canceled } = saved
+    Confirmed { version, quantity, is_canceled }
+  }
+}
+
 pub type Amendments {
   pub readonly confirmed: Confirmed,
   // Oldest first. There can be a resize, a cancellation, or a resize and then a cancellation.
