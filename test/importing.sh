@@ -57,3 +57,26 @@ report 1 differs from an earlier report with that number
 0 wrong
 accepted, but 5 too many were already done; it answers a request that was never sent
 END
+
+# A caller can log what happens.
+cat > logging.stet <<'END'
+import local/amend { News, Order, Report }
+
+fn main() {
+  var order = Order.new(100)
+  _ = order.ask(:resize(500))
+  _ = order.ask(:cancel)
+  for at, news in [News.refused(2, "busy"), :accepted(1)] {
+    report = Report { number: at + 1, news }
+    Console.print("{report}")
+    for event in order.receive(report) { Console.print("{event}") }
+  }
+}
+END
+
+prints logging.stet <<'END'
+report 1: request 2 refused (busy)
+report 2: request 1 accepted
+resize to 500: accepted
+send request 3 on version 1: cancel
+END
