@@ -80,3 +80,48 @@ report 2: request 1 accepted
 resize to 500: accepted
 send request 3 on version 1: cancel
 END
+
+# Every kind of report and event prints as words, and a report is still stored as its parts.
+cat > words.stet <<'END'
+import bytes { Bytes }
+import json { Json }
+import local/amend { Event, News, Report, Request }
+
+data Stored is Json, Bytes { news: News, report: Report }
+
+fn main() {
+  all_news: List<News> = [:progress(30), :correction(1, 20), :accepted(2), :refused(2, "busy")]
+  for news in all_news {
+    stored = Stored { news, report: Report { number: 4, news } }
+    Console.print("{news}; {stored.report}")
+    Console.print(json.encode(stored))
+    if bytes.try_decode<Stored>(bytes.encode(stored)) != stored { panic("it didn't read back") }
+  }
+
+  events: List<Event> = [
+    :send(Request { id: 3, based_on: 1, change: :cancel }),
+    :ended(:resize(50), :too_late),
+    :overrun(5),
+    :missing(2),
+    :unusable(Report { number: 4, news: :correction(9, 1) }, :no_such_progress),
+  ]
+
+  for event in events { Console.print("{event}") }
+}
+END
+
+prints words.stet <<'END'
+progress of 30; report 4: progress of 30
+{"news":{"progress":30},"report":{"number":4,"news":{"progress":30}}}
+report 1 corrected to 20; report 4: report 1 corrected to 20
+{"news":{"correction":[1,20]},"report":{"number":4,"news":{"correction":[1,20]}}}
+request 2 accepted; report 4: request 2 accepted
+{"news":{"accepted":2},"report":{"number":4,"news":{"accepted":2}}}
+request 2 refused (busy); report 4: request 2 refused (busy)
+{"news":{"refused":[2,"busy"]},"report":{"number":4,"news":{"refused":[2,"busy"]}}}
+send request 3 on version 1: cancel
+resize to 50: too late
+overran by 5
+report 2 is missing
+can't use report 4: it corrects no earlier progress report
+END
