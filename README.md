@@ -51,9 +51,10 @@ fn main() {
 | `next_report()` | The first report that hasn't arrived. The figures cover all those before it. |
 
 Quantities are whole numbers from 0 up. Check one from outside with `Quantity.of(n)`, or read it as
-JSON. `Order`, `Request` and `Report` all work with `json.encode` and `json.decode`. Changes, outcomes
-and flaws print as plain words. An order keeps its reports, so it grows with them, but a call takes
-no longer for that. Reading a saved order recounts them, and fails if the work done doesn't match.
+JSON. `Order`, `Request` and `Report` all work with `json.encode` and `json.decode`. Events, reports,
+news, changes, outcomes and flaws print as plain words, such as `report 4: progress of 30`. An order
+keeps its reports, so it grows with them, but a call takes no longer for that. Reading a saved order
+recounts them, and fails if the work done doesn't match.
 
 Save the order after each `ask` or `receive`, even one that returns no events, since a change that
 has to wait is kept only in the order.
@@ -138,6 +139,7 @@ different quantity, `is_canceled` set to false, or an unsent change that's been 
 - That a saved order that has lost a field is refused. The exceptions are `unsent` and `premature`,
   which undamaged saves can lack too.
 - That another project can add the package, and that the example above prints what it says
-  (test/importing.sh). That also samples the words that changes, outcomes and flaws print as.
+  (test/importing.sh). That also checks the words for each kind of event and report, and samples
+  those for outcomes and flaws.
 - Speed: test/long_order.stet takes one order through 1.4 million reports, and then saves and reads
   it, in about a second.

@@ -14,6 +14,18 @@ pub type Event =
   // This report made no sense. It's passed over, so that it can't hold up those after it.
   | unusable(Report, Flaw)
 
+pub Event is Shown {
+  fn text(self) -> Text {
+    match self {
+      :send(request) => "send request {request.id} on version {request.based_on}: {request.change}"
+      :ended(change, outcome) => "{change}: {outcome}"
+      :overrun(excess) => "overran by {excess}"
+      :missing(number) => "report {number} is missing"
+      :unusable(report, flaw) => "can't use report {report.number}: {flaw}"
+    }
+  }
+}
+
 pub type Outcome =
   | accepted
   // It was accepted, but this much more than the new total had been done by then.

@@ -1,5 +1,6 @@
 // What the customer and the performer say to each other.
 
+import bytes { Bytes }
 import json { Json }
 
 // A whole number of the order's smallest unit, such as copies, grams or rows.
@@ -39,6 +40,20 @@ pub type News =
   | accepted(request: RequestId)
   | refused(request: RequestId, reason: Text)
 
+// A type that's Shown can be stored only in the formats that it names.
+pub News is Json, Bytes
+
+pub News is Shown {
+  fn text(self) -> Text {
+    match self {
+      :progress(amount) => "progress of {amount}"
+      :correction(of, amount) => "report {of} corrected to {amount}"
+      :accepted(id) => "request {id} accepted"
+      :refused(id, reason) => "request {id} refused ({reason})"
+    }
+  }
+}
+
 // The request that this accepts or refuses.
 pub fn News.answered(self) -> RequestId? {
   match self {
@@ -47,4 +62,8 @@ pub fn News.answered(self) -> RequestId? {
   }
 }
 
-pub data Report is Json { number: ReportNumber, news: News }
+pub data Report is Json, Bytes { number: ReportNumber, news: News }
+
+pub Report is Shown {
+  fn text(self) -> Text { "report {@number}: {@news}" }
+}

@@ -4,17 +4,7 @@ import amend { Change, Event, News, Order, Report }
 
 // A real program would save the order here, and then pass each request to the performer.
 fn handle(order: Order, events: [Event]) {
-  for event in events {
-    line = match event {
-      :send(request) => "send request {request.id}, on version {request.based_on}: {request.change}"
-      :ended(change, outcome) => "{change}: {outcome}"
-      :overrun(excess) => "the performer overran by {excess}"
-      :missing(number) => "report {number} is missing"
-      :unusable(report, flaw) => "can't use report {report.number}: {flaw}"
-    }
-
-    Console.print("  {line}")
-  }
+  for event in events { Console.print("  {event}") }
 
   figures = order.figures()
   Console.print(
