@@ -1,5 +1,6 @@
 // Takes each change from being asked for, through being sent, to the performer's answer.
 
+import bytes { Bytes }
 import json { Json }
 import ./events { Event, Flaw, Outcome }
 import ./messages { Change, Quantity, Request, RequestId, Version }
@@ -9,7 +10,7 @@ import ./rulebook { Books }
 pub data Confirmed { version: Version, quantity: Quantity, is_canceled: Bool = false }
 
 // The same with no default, so that a save that has lost `is_canceled` can't reopen the order.
-data SavedConfirmed { version: Version, quantity: Quantity, is_canceled: Bool }
+pub data SavedConfirmed is Json, Bytes { version: Version, quantity: Quantity, is_canceled: Bool }
 
 pub Confirmed is StandIn {
   fn stand_in(self) -> SavedConfirmed {

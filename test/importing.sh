@@ -25,8 +25,10 @@ prints example.stet < promised
 
 # What else README.md says that a caller can do: print, compare, check a quantity and use JSON.
 cat > rest.stet <<'END'
-import json
+import json { Json }
 import local/amend { Confirmed, Conflict, Figures, Flaw, Order, Outcome, Quantity, Report, Request }
+
+data Status is Json { confirmed: Confirmed }
 
 fn main() {
   var order = Order.new(Quantity.of(100) else panic("100 is a quantity"))
@@ -42,6 +44,8 @@ fn main() {
     json.decode<Order>(json.encode(order)) == order,
     json.decode<Request>(json.encode(order.unanswered()[0])).change == :resize(90),
     order.confirmed() == Confirmed { version: 0, quantity: 100 },
+    json.encode(Status { confirmed: order.confirmed() })
+      == `{"confirmed":{"version":0,"quantity":100,"is_canceled":false}}`,
     order.figures() == Figures { done: 30, remaining: 70, possible: 70, maximum: 100 },
     order.unsent() == :resize(80),
     order.next_report() == 2,
