@@ -1,28 +1,7 @@
 # Notes
 
 ## Open questions
-- **Should a shrink that's too late stop the order?** If you ask for 50 of 100 when 60 are done, the
-  package says so and leaves the order at 100. It doesn't guess that you'd rather cancel, since a
-  cancellation can't be undone. If an increase to 500 was on its way, the order can still go to 500.
-- **Should a newer change call off a cancellation's second try?** Say you ask for 150, cancel, and
-  then ask for 120, and the cancellation is refused for naming the old version. Here the 120 is sent,
-  since a cancellation can't be undone. The alternative is to cancel again, and drop the 120.
-- **Should the maximum allow for corrections?** A performer could correct a report by any amount, so
-  no figure could. The maximum takes the reports so far as right. Work beyond the confirmed order is
-  still counted, and is announced as an overrun.
-- **Does a correction reopen a finished order?** Here it does: if 100 of 100 is corrected to 90, then
-  10 remain, even if a cancellation was too late in between. It never reopens a canceled order.
-  One call can even say that a refused change was too late, and take in the correction that means it
-  no longer would be. Either way you have to ask again. The alternative is to ask again for you.
-- **Can an amendment change more than the quantity?** SPEC.md speaks only of quantities, so a change
-  is a new total or a cancellation.
-- **Should a saved order that disagrees with its own reports be mended?** Here it's refused, since
-  nothing says which part is the damaged one.
-- **Should a saved order carry a checksum?** Here it doesn't. One that has lost its `unsent` field
-  can still read, as an order with no change waiting.
-- **Should there be a limit on how early a report can be?** Here there's none. One stray report
-  numbered 9,999,999 leaves a gap for the rest of the order's life, so each later report brings a
-  `:missing`, and the performer is left to judge what's too late.
+None.
 
 ## Rules that must always hold
 1. My order changes only when the performer confirms the change.

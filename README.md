@@ -75,6 +75,17 @@ Each change ends in one of these ways:
 | `:replaced` | A newer change took its place before it was sent, or before its second try. |
 | `:unneeded` | The order was already that way. |
 
+## Limits
+- Only the quantity can be amended.
+- A newer change calls off a cancellation's second try.
+- A resize that's too late leaves the order running, and doesn't stop an increase that's on its way.
+- The maximum takes the reports so far as right, so a correction can pass it.
+- A correction can reopen a finished order, though never a canceled one. A change that ended as too
+  late isn't asked for again, even if the correction comes in the same call, so ask again yourself.
+- A saved order that disagrees with its reports is refused, not mended. It carries no checksum.
+- A report may be early by any amount, so a stray number leaves a gap. Until that's filled, each new
+  report brings a `:missing`, and the performer is left to judge what's too late.
+
 ## What the performer has to do
 - Number the order's reports from 1, in the order that things happened, and send one again if asked.
   They may arrive in any order, and any number of times.
