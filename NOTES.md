@@ -4,7 +4,7 @@
 None.
 
 ## Rules that must always hold
-1. My order changes only when the performer confirms the change.
+1. My order changes only when the performer confirms my change, cuts the order or stops it.
 2. However my unanswered requests turn out, no more gets done than the maximum I was shown, unless I
    ask for more or I'm told that the performer overran.
 3. Each progress report counts once, however often and in whatever order it arrives.
@@ -15,6 +15,10 @@ None.
 8. If my newest change is a cancellation, a refusal that comes while my resize is unanswered never
    ends it as refused.
 9. One cancellation of mine leads to two requests at most.
+10. A cut or a stop never raises my order or its maximum, and never erases work that was done.
+11. Unless my cancellation was accepted, the work done, what remains and the shortfall add up to the
+    agreed total, or to the work done if that's more.
+12. Once the performer has stopped, nothing is sent and nothing remains.
 
 ## Other rules
 - A report that's early changes no figure until those before it have arrived.
@@ -40,3 +44,10 @@ None.
   been given that id by the time the answer has its turn.
 - Progress that would take the work done past the largest Int is reported as unusable, and counts as
   0 until it's corrected. A correction that would do so is unusable too, and the old amount stands.
+- A stop counts from its turn. While it waits for a missing report, my changes are still sent.
+- The changes that a stop ends come straight after its event, before the events of any later report.
+  An unsent one is too late even if an earlier report in the same call had cleared its way.
+- A cut is compared with the confirmed quantity alone. One above that is unusable, even if it's
+  within the agreed total, the work done or an unanswered increase.
+- A change that isn't accepted leaves the shortfall as it is. That includes a resize to just what the
+  order was cut to, which isn't needed, and a cancellation that a cut has made too late.
