@@ -20,6 +20,7 @@ fn handle(events: [Event]) {
       :missing(number) => Console.print("ask again for report {number}")
       :overrun(excess) => Console.print("{excess} more than was agreed")
       :unusable(report, flaw) => Console.print("report {report.number}: {flaw}")
+      :cut(_, total, reason) => Console.print("cut to {total}: {reason}")
     }
   }
 }

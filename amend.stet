@@ -38,6 +38,8 @@ pub data Figures {
   possible: Quantity,
   // The most that could be done in all, which is `done + possible`.
   maximum: Quantity,
+  // How much of the agreed total is neither done nor remaining. It's 0 once the order is canceled.
+  shortfall: Quantity = 0,
 }
 
 pub type Order { amendments: Amendments, inbox: Inbox, tally: Tally }
@@ -135,7 +137,13 @@ pub fn Order.figures(self) -> Figures {
 
   done = @tally.done
   maximum = @amendments.maximum(done)
-  Figures { done, remaining: @amendments.expected(done) - done, possible: maximum - done, maximum }
+  Figures {
+    done,
+    remaining: @amendments.expected(done) - done,
+    possible: maximum - done,
+    maximum,
+    shortfall: @amendments.shortfall(done),
+  }
 }
 
 pub fn Order.confirmed(self) -> Confirmed { @amendments.confirmed }
@@ -472,6 +480,7 @@ fn apply(
     :accepted(_) | :refused(_, _) if is_premature => fail Flaw.no_such_request
     :accepted(id) => amendments.accept(id, tally.done, edit events)
     :refused(id, reason) => amendments.refuse(id, reason, tally.done, edit events)
+    :cut(total, reason) => amendments.cut(total, reason, edit events)
   } catch flaw {
     events.push(:unusable(report, flaw))
   }

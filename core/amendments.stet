@@ -33,7 +33,10 @@ pub type Amendments {
   pub readonly is_second_try: Bool = false,
   // An entry for each request that's been sent, to check a repeated answer against.
   was_accepted: List<Bool>,
+  // The agreed total, from the first cut on. Until then, that's the confirmed quantity.
+  pub readonly agreed: Quantity?,
 }
+  claim @confirmed.quantity <= (@agreed else @confirmed.quantity)
   claim @unanswered.size <= 2
   claim if @unanswered.size == 2 {
     @unanswered[0].change is :resize(_)
@@ -75,12 +78,20 @@ pub Amendments is Equal
 
 pub fn Amendments.new(quantity: Quantity) -> Amendments {
   confirmed = Confirmed { version: 0, quantity }
-  Amendments { confirmed, unanswered: [], unsent: none, was_accepted: [] }
+  Amendments { confirmed, unanswered: [], unsent: none, was_accepted: [], agreed: none }
 }
 
 // The total that the confirmed order comes to.
 pub fn Amendments.expected(self, done: Quantity) -> Quantity {
   if @confirmed.is_canceled { done } else { max(@confirmed.quantity, done) }
+}
+
+// The quantity that was placed, or the last resize that was accepted.
+pub fn Amendments.agreed_total(self) -> Quantity { @agreed else @confirmed.quantity }
+
+// How much of the agreed total the performer won't do.
+pub fn Amendments.shortfall(self, done: Quantity) -> Quantity {
+  if @confirmed.is_canceled { 0 } else { max(@agreed_total() - @expected(done), 0) }
 }
 
 // The largest total that the order could come to. The unsent change counts too, since it goes out
@@ -196,6 +207,7 @@ pub fn Amendments.accept(edit self, id: RequestId, done: Quantity, edit events: 
   match request.change {
     :resize(total) => {
       @confirmed.quantity = total
+      if @agreed is not none { @agreed = total }
       outcome: Outcome = if done > total { :overshot(done - total) } else { :accepted }
       events.push(:ended(request.change, outcome))
     }
@@ -233,6 +245,17 @@ pub fn Amendments.refuse(
   }
 }
 
+pub fn Amendments.cut(edit self, total: Quantity, reason: Str, edit events: List<Event>)
+    fails Flaw {
+  // Even a cut that changes nothing sets this, so that the reports show whether a save has lost it.
+  @agreed = @agreed_total()
+
+  if @confirmed.is_canceled or total == @confirmed.quantity { return }
+  if total > @confirmed.quantity { fail :raises_order }
+  events.push(:cut(@confirmed.quantity, total, reason))
+  @confirmed.quantity = total
+}
+
 fn Amendments.send(edit self, change: Change, edit events: List<Event>) {
   proved require @can_send(change) and not @confirmed.is_canceled and not @is_second_try
 
@@ -268,6 +291,7 @@ pub spec fn Amendments.books(self, events: [Event]) -> Books {
     unsent: @unsent,
     is_second_try: @is_second_try,
     was_accepted: @was_accepted,
+    agreed: @agreed,
     events,
   }
 }

@@ -13,6 +13,8 @@ pub type Event =
   | missing(ReportNumber)
   // This report made no sense. It's passed over, so that it can't hold up those after it.
   | unusable(Report, Flaw)
+  // The performer lowered the confirmed quantity by itself.
+  | cut(from: Quantity, to: Quantity, reason: Text)
 
 pub Event is Shown {
   fn text(self) -> Text {
@@ -22,6 +24,7 @@ pub Event is Shown {
       :overrun(excess) => "overran by {excess}"
       :missing(number) => "report {number} is missing"
       :unusable(report, flaw) => "can't use report {report.number}: {flaw}"
+      :cut(from, to, reason) => "cut from {from} to {to} ({reason})"
     }
   }
 }
@@ -61,6 +64,8 @@ pub type Flaw =
   | contradicts_answer
   // The work done would no longer fit in an Int.
   | too_large
+  // It cuts the order to more than the confirmed quantity.
+  | raises_order
 
 pub Flaw is Shown {
   fn text(self) -> Text {
@@ -69,6 +74,7 @@ pub Flaw is Shown {
       :no_such_request => "it answers a request that was never sent"
       :contradicts_answer => "it contradicts how that request ended"
       :too_large => "its amount is too large to add"
+      :raises_order => "it would raise the order"
     }
   }
 }

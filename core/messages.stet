@@ -39,6 +39,8 @@ pub type News =
   | correction(of: ReportNumber, amount: Quantity)
   | accepted(request: RequestId)
   | refused(request: RequestId, reason: Text)
+  // The performer has lowered the order by itself. The total includes the work that's done.
+  | cut(total: Quantity, reason: Text)
 
 // A type that's Shown can be stored only in the formats that it names.
 pub News is Json, Bytes
@@ -50,6 +52,7 @@ pub News is Shown {
       :correction(of, amount) => "report {of} corrected to {amount}"
       :accepted(id) => "request {id} accepted"
       :refused(id, reason) => "request {id} refused ({reason})"
+      :cut(total, reason) => "cut to {total} ({reason})"
     }
   }
 }
@@ -58,7 +61,7 @@ pub News is Shown {
 pub fn News.answered(self) -> RequestId? {
   match self {
     :accepted(id) | :refused(id, _) => id
-    :progress(_) | :correction(_, _) => none
+    :progress(_) | :correction(_, _) | :cut(_, _) => none
   }
 }
 

@@ -13,6 +13,7 @@ pub spec data Books {
   unsent: Change?,
   is_second_try: Bool,
   was_accepted: List<Bool>,
+  agreed: Quantity?,
   events: List<Event>,
 }
 
@@ -51,6 +52,7 @@ pub spec fn Books.after_report(self, report: Report, earlier: [News], is_prematu
       some(request) => @closing(request).after_refusal(request, reason, work_in(earlier))
       none => @after_stray_answer(report, id, is_accepted: false)
     }
+    :cut(total, reason) => @noting_cut().after_cut(report, total, reason)
   }
 }
 
@@ -73,14 +75,15 @@ spec fn Books.after_work(
   }
 }
 
-// This is the only rule that changes what's confirmed.
+// This is the only rule that changes the version or the agreed total.
 spec fn Books.after_acceptance(self, request: Request, done: Quantity) -> Books {
   books = @noting_acceptance(request.id)
   match request.change {
     :resize(total) => {
       confirmed = Confirmed { ..@confirmed, version: request.id, quantity: total }
       outcome: Outcome = if done > total { :overshot(done - total) } else { :accepted }
-      Books { ..books, confirmed }.telling(:ended(request.change, outcome))
+      agreed: Quantity? = if @agreed is none { none } else { total }
+      Books { ..books, confirmed, agreed }.telling(:ended(request.change, outcome))
     }
     :cancel => Books {
       ..books,
@@ -104,6 +107,21 @@ spec fn Books.after_refusal(self, request: Request, reason: Text, done: Quantity
     @telling(:ended(request.change, :too_late))
   } else {
     @telling(:ended(request.change, :refused(reason)))
+  }
+}
+
+// A cut can only lower an order that's still open, and leaves the changes that are under way alone.
+spec fn Books.after_cut(self, report: Report, total: Quantity, reason: Text) -> Books {
+  if @confirmed.is_canceled {
+    self
+  } else if total < @confirmed.quantity {
+    Books { ..self, confirmed: Confirmed { ..@confirmed, quantity: total } }.telling(
+      :cut(@confirmed.quantity, total, reason)
+    )
+  } else if total > @confirmed.quantity {
+    @telling(:unusable(report, :raises_order))
+  } else {
+    self
   }
 }
 
@@ -170,6 +188,10 @@ spec fn Books.closing(self, request: Request) -> Books {
 spec fn Books.noting_acceptance(self, id: RequestId) -> Books {
   if id > @was_accepted.size { return self }
   Books { ..self, was_accepted: @was_accepted.with_item_at(id - 1, true) }
+}
+
+spec fn Books.noting_cut(self) -> Books {
+  if @agreed is none { Books { ..self, agreed: @confirmed.quantity } } else { self }
 }
 
 spec fn Books.telling(self, event: Event) -> Books { Books { ..self, events: @events + [event] } }
