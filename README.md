@@ -21,6 +21,7 @@ fn handle(events: [Event]) {
       :overrun(excess) => Console.print("{excess} more than was agreed")
       :unusable(report, flaw) => Console.print("report {report.number}: {flaw}")
       :cut(_, total, reason) => Console.print("cut to {total}: {reason}")
+      :stopped(shortfall, reason) => Console.print("stopped {shortfall} short: {reason}")
     }
   }
 }

@@ -481,6 +481,7 @@ fn apply(
     :accepted(id) => amendments.accept(id, tally.done, edit events)
     :refused(id, reason) => amendments.refuse(id, reason, tally.done, edit events)
     :cut(total, reason) => amendments.cut(total, reason, edit events)
+    :stopped(reason) => amendments.stop(reason, tally.done, edit events)
   } catch flaw {
     events.push(:unusable(report, flaw))
   }

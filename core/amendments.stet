@@ -7,19 +7,39 @@ import ./messages { Change, Quantity, Request, RequestId, Version }
 import ./rulebook { Books }
 
 // The order as the performer last confirmed it.
-pub data Confirmed { version: Version, quantity: Quantity, is_canceled: Bool = false }
+pub data Confirmed {
+  version: Version,
+  quantity: Quantity,
+  // The customer ended it.
+  is_canceled: Bool = false,
+  // The performer ended it.
+  is_stopped: Bool = false,
+}
 
-// The same with no default, so that a save that has lost `is_canceled` can't reopen the order.
-pub data SavedConfirmed is Json, Bytes { version: Version, quantity: Quantity, is_canceled: Bool }
+// `is_canceled` has no default here, so that a save that has lost it can't reopen the order. Older
+// saves don't have `is_stopped`, so an Order checks that against its reports instead.
+pub data SavedConfirmed is Bytes {
+  version: Version,
+  quantity: Quantity,
+  is_canceled: Bool,
+  is_stopped: Bool = false,
+}
+
+pub SavedConfirmed is Json { omits_defaults = true }
 
 pub Confirmed is StandIn {
   fn stand_in(self) -> SavedConfirmed {
-    SavedConfirmed { version: @version, quantity: @quantity, is_canceled: @is_canceled }
+    SavedConfirmed {
+      version: @version,
+      quantity: @quantity,
+      is_canceled: @is_canceled,
+      is_stopped: @is_stopped,
+    }
   }
 
   fn from_stand_in(take saved: SavedConfirmed) -> Confirmed? {
-    SavedConfirmed { version, quantity, is_canceled } = saved
-    Confirmed { version, quantity, is_canceled }
+    SavedConfirmed { version, quantity, is_canceled, is_stopped } = saved
+    Confirmed { version, quantity, is_canceled, is_stopped }
   }
 }
 
@@ -45,6 +65,7 @@ pub type Amendments {
   }
 
   claim if @confirmed.is_canceled { @unanswered.is_empty() }
+  claim if @confirmed.is_stopped { @unanswered.is_empty() and not @confirmed.is_canceled }
   claim every request in @unanswered { @confirmed.version < request.id <= @was_accepted.size }
   claim @confirmed.version <= @was_accepted.size
 
@@ -81,9 +102,11 @@ pub fn Amendments.new(quantity: Quantity) -> Amendments {
   Amendments { confirmed, unanswered: [], unsent: none, was_accepted: [], agreed: none }
 }
 
+fn Amendments.has_ended(self) -> Bool { @confirmed.is_canceled or @confirmed.is_stopped }
+
 // The total that the confirmed order comes to.
 pub fn Amendments.expected(self, done: Quantity) -> Quantity {
-  if @confirmed.is_canceled { done } else { max(@confirmed.quantity, done) }
+  if @has_ended() { done } else { max(@confirmed.quantity, done) }
 }
 
 // The quantity that was placed, or the last resize that was accepted.
@@ -167,6 +190,7 @@ fn Amendments.outcome_without_sending(
   done: Quantity,
   has_gap: Bool,
 ) -> Outcome? {
+  if @confirmed.is_stopped { return :too_late }
   if @confirmed.is_canceled {
     return if change is :cancel { :unneeded } else { :too_late }
   }
@@ -250,14 +274,25 @@ pub fn Amendments.cut(edit self, total: Quantity, reason: Str, edit events: List
   // Even a cut that changes nothing sets this, so that the reports show whether a save has lost it.
   @agreed = @agreed_total()
 
-  if @confirmed.is_canceled or total == @confirmed.quantity { return }
+  if @has_ended() or total == @confirmed.quantity { return }
   if total > @confirmed.quantity { fail :raises_order }
   events.push(:cut(@confirmed.quantity, total, reason))
   @confirmed.quantity = total
 }
 
+pub fn Amendments.stop(edit self, reason: Str, done: Quantity, edit events: List<Event>) {
+  if @has_ended() { return }
+
+  overtaken = replace(edit @unanswered, [])
+  @confirmed.is_stopped = true
+  events.push(:stopped(@shortfall(done), reason))
+  for request in overtaken { events.push(:ended(request.change, :too_late)) }
+  if @unsent is some(change) { events.push(:ended(change, :too_late)) }
+  @clear_unsent()
+}
+
 fn Amendments.send(edit self, change: Change, edit events: List<Event>) {
-  proved require @can_send(change) and not @confirmed.is_canceled and not @is_second_try
+  proved require @can_send(change) and not @has_ended() and not @is_second_try
 
   @was_accepted.push(false)
   request = Request { id: @was_accepted.size, based_on: @confirmed.version, change }

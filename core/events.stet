@@ -15,6 +15,8 @@ pub type Event =
   | unusable(Report, Flaw)
   // The performer lowered the confirmed quantity by itself.
   | cut(from: Quantity, to: Quantity, reason: Text)
+  // The performer ended the order by itself, this far short of the agreed total.
+  | stopped(shortfall: Quantity, reason: Text)
 
 pub Event is Shown {
   fn text(self) -> Text {
@@ -25,6 +27,7 @@ pub Event is Shown {
       :missing(number) => "report {number} is missing"
       :unusable(report, flaw) => "can't use report {report.number}: {flaw}"
       :cut(from, to, reason) => "cut from {from} to {to} ({reason})"
+      :stopped(shortfall, reason) => "stopped, {shortfall} short ({reason})"
     }
   }
 }
@@ -34,7 +37,8 @@ pub type Outcome =
   // It was accepted, but this much more than the new total had been done by then.
   | overshot(Quantity)
   | refused(reason: Text)
-  // The work had passed the new total, or nothing was left to cancel, or the order was canceled.
+  // The work had passed the new total, nothing was left to cancel, or the order had been canceled
+  // or stopped.
   | too_late
   // A newer change took its place before it was sent, or before its second try.
   | replaced
@@ -60,7 +64,7 @@ pub type Flaw =
   | no_such_progress
   // It answers a request that hadn't been sent when it arrived.
   | no_such_request
-  // It accepts a request that had been turned down, or refuses one that had been accepted.
+  // It accepts a request that had ended some other way, or refuses one that had been accepted.
   | contradicts_answer
   // The work done would no longer fit in an Int.
   | too_large

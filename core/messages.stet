@@ -41,6 +41,8 @@ pub type News =
   | refused(request: RequestId, reason: Text)
   // The performer has lowered the order by itself. The total includes the work that's done.
   | cut(total: Quantity, reason: Text)
+  // The performer has ended the order by itself, for good.
+  | stopped(reason: Text)
 
 // A type that's Shown can be stored only in the formats that it names.
 pub News is Json, Bytes
@@ -53,6 +55,7 @@ pub News is Shown {
       :accepted(id) => "request {id} accepted"
       :refused(id, reason) => "request {id} refused ({reason})"
       :cut(total, reason) => "cut to {total} ({reason})"
+      :stopped(reason) => "stopped ({reason})"
     }
   }
 }
@@ -61,7 +64,7 @@ pub News is Shown {
 pub fn News.answered(self) -> RequestId? {
   match self {
     :accepted(id) | :refused(id, _) => id
-    :progress(_) | :correction(_, _) | :cut(_, _) => none
+    :progress(_) | :correction(_, _) | :cut(_, _) | :stopped(_) => none
   }
 }
 

@@ -53,6 +53,7 @@ pub spec fn Books.after_report(self, report: Report, earlier: [News], is_prematu
       none => @after_stray_answer(report, id, is_accepted: false)
     }
     :cut(total, reason) => @noting_cut().after_cut(report, total, reason)
+    :stopped(reason) => @after_stop(reason, work_in(earlier))
   }
 }
 
@@ -66,7 +67,7 @@ spec fn Books.after_work(
 ) -> Books {
   sequence = earlier + [report.news]
   before = work_in(earlier)
-  remaining = if @confirmed.is_canceled { 0 } else { max(@confirmed.quantity - before, 0) }
+  remaining = if @is_over() { 0 } else { max(@confirmed.quantity - before, 0) }
   excess = work_in(sequence) - before - remaining
   match amounts_in(sequence).get(of - 1) {
     some(some(counted)) if counted != amount => @telling(:unusable(report, :too_large))
@@ -112,7 +113,7 @@ spec fn Books.after_refusal(self, request: Request, reason: Text, done: Quantity
 
 // A cut can only lower an order that's still open, and leaves the changes that are under way alone.
 spec fn Books.after_cut(self, report: Report, total: Quantity, reason: Text) -> Books {
-  if @confirmed.is_canceled {
+  if @is_over() {
     self
   } else if total < @confirmed.quantity {
     Books { ..self, confirmed: Confirmed { ..@confirmed, quantity: total } }.telling(
@@ -123,6 +124,23 @@ spec fn Books.after_cut(self, report: Report, total: Quantity, reason: Text) -> 
   } else {
     self
   }
+}
+
+// A stop ends an order that's still open, and then each change that's under way, oldest first.
+spec fn Books.after_stop(self, reason: Text, done: Quantity) -> Books {
+  if @is_over() { return self }
+  books = Books {
+    ..self,
+    confirmed: Confirmed { ..@confirmed, is_stopped: true },
+    unanswered: [],
+    unsent: none,
+    is_second_try: false,
+    events: @events
+      + [:stopped(max((@agreed else @confirmed.quantity) - done, 0), reason)]
+      + @unanswered.map(request => Event.ended(request.change, :too_late)),
+  }
+
+  if @unsent is some(change) { books.telling(:ended(change, :too_late)) } else { books }
 }
 
 // An answer to anything but an unanswered request changes nothing.
@@ -143,7 +161,9 @@ pub spec fn Books.asking_for(self, next: ReportNumber, has_gap: Bool) -> Books {
 pub spec fn Books.at_rest(self, done: Quantity, has_gap: Bool) -> Books {
   change = @unsent else return self
   rest = Books { ..self, unsent: none, is_second_try: false }
-  if @confirmed.is_canceled {
+  if @confirmed.is_stopped {
+    rest.telling(:ended(change, :too_late))
+  } else if @confirmed.is_canceled {
     rest.telling(:ended(change, if change is :cancel { :unneeded } else { :too_late }))
   } else if @has_overtaken(change, done) and not has_gap {
     rest.telling(:ended(change, :too_late))
@@ -157,6 +177,8 @@ pub spec fn Books.at_rest(self, done: Quantity, has_gap: Bool) -> Books {
     rest.sending(change)
   }
 }
+
+spec fn Books.is_over(self) -> Bool { @confirmed.is_canceled or @confirmed.is_stopped }
 
 spec fn Books.is_resizing(self) -> Bool { @unanswered.any(request => request.change is :resize(_)) }
 

@@ -29,7 +29,7 @@ pub fn Tally.of(sequence: [News]) -> Tally {
     match news {
       :progress(amount) => tally.count(at + 1, amount) catch _ {}
       :correction(number, amount) => tally.correct(number, amount) catch _ {}
-      :accepted(_) | :refused(_, _) | :cut(_, _) => {}
+      :accepted(_) | :refused(_, _) | :cut(_, _) | :stopped(_) => {}
     }
   }
 
@@ -73,7 +73,7 @@ pub spec fn amounts_in(sequence: [News]) -> [Quantity?] {
   match last {
     :progress(amount) => with_amount(earlier + [0], sequence.size, amount)
     :correction(of, amount) => with_amount(earlier, of, amount) + [none]
-    :accepted(_) | :refused(_, _) | :cut(_, _) => earlier + [none]
+    :accepted(_) | :refused(_, _) | :cut(_, _) | :stopped(_) => earlier + [none]
   }
 }
 

@@ -151,7 +151,8 @@ fn Race.handle(edit self, events: [Event]) {
       }
       :ended(change, _) => _ = @open.remove(@open.find(change) else panic("{change} ended twice"))
       :missing(number) => expect number == @order.next_report()
-      :overrun(_) | :unusable(_, _) | :cut(_, _, _) => panic("an honest performer caused {event}")
+      :overrun(_) | :unusable(_, _) | :cut(_, _, _) | :stopped(_, _) =>
+        panic("an honest performer caused {event}")
     }
   }
 }
