@@ -56,6 +56,9 @@ pub type Order { amendments: Amendments, inbox: Inbox, tally: Tally }
   claim @amendments.confirmed.version == 0
     or @inbox.taken.has(:accepted(@amendments.confirmed.version))
 
+  // The order is cut or stopped only as the reports say.
+  claim promises.is_on_record(@amendments.confirmed, @amendments.agreed, @inbox.taken)
+
   // A change waits only behind an unanswered request, and only until it's known to be too late.
   claim match @amendments.unsent {
     some(:resize(total)) =>
@@ -91,6 +94,7 @@ pub Order is StandIn {
 
     version = amendments.confirmed.version
     if version > 0 and not inbox.taken.has(:accepted(version)) { return none }
+    if not amendments.fits_cuts_and_stops(inbox.taken) { return none }
     if not amendments.is_at_rest(tally.done, inbox.has_gap()) { return none }
     Order { amendments, inbox, tally }
   }

@@ -3,7 +3,7 @@
 import bytes { Bytes }
 import json { Json }
 import ./events { Event, Flaw, Outcome }
-import ./messages { Change, Quantity, Request, RequestId, Version }
+import ./messages { Change, News, Quantity, Request, RequestId, Version }
 import ./rulebook { Books }
 
 // The order as the performer last confirmed it.
@@ -289,6 +289,17 @@ pub fn Amendments.stop(edit self, reason: Str, done: Quantity, edit events: List
   for request in overtaken { events.push(:ended(request.change, :too_late)) }
   if @unsent is some(change) { events.push(:ended(change, :too_late)) }
   @clear_unsent()
+}
+
+// Older saves have neither `agreed` nor `is_stopped`, so only the reports show that one was lost.
+pub fn Amendments.fits_cuts_and_stops(self, reports: [News]) -> Bool {
+  has_cut = reports.any(news => news is :cut(_, _))
+  has_stop = reports.any(news => news is :stopped(_))
+  if has_cut != (@agreed is not none) { return false }
+  if @confirmed.is_stopped != (has_stop and not @confirmed.is_canceled) { return false }
+
+  @confirmed.quantity == @agreed_total()
+    or reports.any(news => news is :cut(total, _) and total == @confirmed.quantity)
 }
 
 fn Amendments.send(edit self, change: Change, edit events: List<Event>) {

@@ -3,7 +3,7 @@
 
 import ./amendments { Confirmed }
 import ./events { Event }
-import ./messages { Change, News, Request }
+import ./messages { Change, News, Quantity, Request }
 
 // Each difference from what was confirmed before was asked for, and accepted by one of the reports.
 pub spec fn is_agreed(
@@ -22,6 +22,18 @@ pub spec fn is_agreed(
     and not before.is_canceled
     and now.version > before.version
     and reports.has(:accepted(now.version))
+}
+
+// The order is stopped just if a stop came before any cancellation, and is below the agreed total
+// only by a cut to its quantity. That total is kept apart from the first cut on.
+pub spec fn is_on_record(now: Confirmed, agreed: Quantity?, reports: [News]) -> Bool {
+  now.is_stopped == (reports.any(news => news is :stopped(_)) and not now.is_canceled)
+    and (agreed is not none) == reports.any(news => news is :cut(_, _))
+    and (agreed is none or agreed == now.quantity or has_cut_to(now.quantity, reports))
+}
+
+pub spec fn has_cut_to(quantity: Int, reports: [News]) -> Bool {
+  reports.any(news => news is :cut(total, _) and total == quantity)
 }
 
 // The caller hears of every change to the order, and of no acceptance that didn't change it.

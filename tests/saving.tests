@@ -1,4 +1,4 @@
-import amend { Event, Figures, News, Order, Report, Request }
+import amend { Confirmed, Event, Figures, News, Order, Report, Request }
 import json
 import ./helpers { hear, sent }
 
@@ -146,22 +146,87 @@ test "a saved order that doesn't say whether it's canceled is refused" {
   expect json.decode<Order>(saved.replace(`,"is_canceled":false`, "")) fails json.Error { .. }
 }
 
-type Few = Int where 1 <= it <= 3
-type Step = resize(Few) | cancel | progress(Few) | correct(Few, Few) | accept(Few) | refuse(Few)
+test "an order that was saved before there were cuts reads with no shortfall, and can be cut" {
+  text = `{"amendments":{"confirmed":{"version":1,"quantity":900,"is_canceled":false},`
+    + `"unanswered":[],"was_accepted":[true]},`
+    + `"inbox":{"taken":[{"progress":200},{"accepted":1}],"held":[]},`
+    + `"tally":{"amounts":[[1,200]],"done":200}}`
+  var order = json.decode<Order>(text)
+  expect json.encode(order) == text
+  expect order.confirmed() == Confirmed { version: 1, quantity: 900 }
+  expect order.figures()
+    == Figures { done: 200, remaining: 700, possible: 700, maximum: 900, shortfall: 0 }
 
+  report = json.decode<Report>(`{"number":3,"news":{"cut":[600,"out of paper"]}}`)
+  expect order.receive(report) == [:cut(900, 600, "out of paper")]
+  expect order.figures().shortfall == 300
+}
+
+// Later versions have to go on reading this form too.
+const cut_and_stopped = `{"amendments":`
+  + `{"confirmed":{"version":0,"quantity":60,"is_canceled":false,"is_stopped":true},`
+  + `"unanswered":[],"was_accepted":[],"agreed":100},`
+  + `"inbox":{"taken":[{"progress":30},{"cut":[60,"no paper"]},{"stopped":"no ink"}],"held":[]},`
+  + `"tally":{"amounts":[[1,30]],"done":30}}`
+
+test "a saved order keeps its cut, its stop and its shortfall" {
+  var order = Order.new(100)
+  for news in [News.progress(30), :cut(60, "no paper"), :stopped("no ink")] {
+    _ = hear(edit order, news)
+  }
+
+  expect json.encode(order) == cut_and_stopped
+  restored = json.decode<Order>(cut_and_stopped)
+  expect restored == order and restored.figures().shortfall == 70
+}
+
+test "a saved order that disagrees with its reports about a cut or a stop is refused" {
+  (good, bad) = each(
+    (`,"is_stopped":true`, ""),
+    (`,"agreed":100`, ""),
+    (`"is_stopped":true`, `"is_stopped":false`),
+    (`"agreed":100`, `"agreed":null`),
+    (`"agreed":100`, `"agreed":59`),
+    (`"quantity":60`, `"quantity":70`),
+    (`,{"cut":[60,"no paper"]}`, ""),
+    (`,{"stopped":"no ink"}`, ""),
+    (`"was_accepted":[]`, `"unsent":"cancel","was_accepted":[]`),
+    (`[],"was_accepted":[]`, `[{"id":1,"based_on":0,"change":"cancel"}],"was_accepted":[false]`),
+  )
+
+  expect json.decode<Order>(cut_and_stopped.replace(good, bad)) fails json.Error { .. }
+}
+
+type Few = Int where 1 <= it <= 3
+
+type Step =
+  | resize(Few)
+  | cancel
+  | progress(Few)
+  | correct(Few, Few)
+  | accept(Few)
+  | refuse(Few)
+  | cut(Few)
+  | stop
+
+// Little can happen after a stop, so `can_stop` keeps it out of half the runs.
 test "an order reads back as it was saved, whatever the performer has said" (
   steps: List<(Step, Bool)>,
+  can_stop: Bool,
 ) {
   var order = Order.new(2)
   for (step, is_early) in steps {
+    if step is :stop and not can_stop { continue }
     run(edit order, step, is_early)
     expect json.decode<Order>(json.encode(order)) == order
   }
 }
 
-test "a saved order that has lost a field is refused" (steps: List<(Step, Bool)>) {
+test "a saved order that has lost a field is refused" (steps: List<(Step, Bool)>, can_stop: Bool) {
   var order = Order.new(2)
-  for (step, is_early) in steps { run(edit order, step, is_early) }
+  for (step, is_early) in steps {
+    if can_stop or step is not :stop { run(edit order, step, is_early) }
+  }
 
   text = json.encode(order)
   for at in 0..text.size {
@@ -185,6 +250,8 @@ fn run(edit order: Order, step: Step, is_early: Bool) {
     :correct(of, amount) => offer(edit order, number, :correction(of, amount))
     :accept(id) => offer(edit order, number, :accepted(id))
     :refuse(id) => offer(edit order, number, :refused(id, "no"))
+    :cut(total) => offer(edit order, number, :cut(total, "no paper"))
+    :stop => offer(edit order, number, :stopped("no ink"))
   }
 }
 
@@ -197,6 +264,9 @@ test "messages travel as JSON, and their numbers are checked" {
     == `{"id":2,"based_on":1,"change":"cancel"}`
   expect json.decode<Report>(`{"number":4,"news":{"correction":[1,20]}}`)
     == Report { number: 4, news: :correction(1, 20) }
+  expect json.decode<Report>(`{"number":4,"news":{"stopped":"press broke"}}`).news
+    == :stopped("press broke")
+  expect json.decode<Report>(`{"number":1,"news":{"cut":[-1,"no"]}}`) fails json.Error { .. }
   expect json.decode<Report>(`{"number":0,"news":{"progress":5}}`) fails json.Error { .. }
   expect json.decode<Report>(`{"number":1,"news":{"progress":-5}}`) fails json.Error { .. }
 }
