@@ -12,15 +12,24 @@ type Step =
   | cancel
   | work(Small)
   | recount(pick: Small, amount: Small)
+  | cut(by: Small)
+  | stop
   | read_request(pick: Small, is_willing: Bool)
   | read_any_report(pick: Small)
   | read_next_report
   | restart
 
+// What a performer may do by itself. Each test tries all three, as little can happen after a stop.
+type Trouble = nothing | cuts | cuts_and_stops
+
 type Performer {
+  trouble: Trouble,
   quantity: Int,
+  // How much it has cut since it last agreed to a quantity.
+  cut_by: Int = 0,
   version: Int = 0,
   is_canceled: Bool = false,
+  is_stopped: Bool = false,
   batches: List<Batch> = [],
   answers: Map<Int, News> = Map(),
   reports: List<Report> = [],
@@ -29,18 +38,30 @@ type Performer {
 }
 
 data Batch { report: Int, amount: Int }
-data Books { confirmed: Confirmed, done: Int, left: Int }
+data Books { confirmed: Confirmed, done: Int, left: Int, short: Int }
 
 fn Performer.done(self) -> Int { @batches.sum(batch => batch.amount) }
 
+fn Performer.is_open(self) -> Bool { not @is_canceled and not @is_stopped }
+
 fn Performer.left(self) -> Int {
-  if @is_canceled { 0 } else { max(@quantity - @done(), 0) }
+  if @is_open() { max(@quantity - @done(), 0) } else { 0 }
+}
+
+fn Performer.short(self) -> Int {
+  if @is_canceled { 0 } else { max(@quantity + @cut_by - @done() - @left(), 0) }
 }
 
 fn Performer.report(edit self, news: News) {
   @reports.push(Report { number: @reports.size + 1, news })
-  confirmed = Confirmed { version: @version, quantity: @quantity, is_canceled: @is_canceled }
-  @books.push(Books { confirmed, done: @done(), left: @left() })
+  confirmed = Confirmed {
+    version: @version,
+    quantity: @quantity,
+    is_canceled: @is_canceled,
+    is_stopped: @is_stopped,
+  }
+
+  @books.push(Books { confirmed, done: @done(), left: @left(), short: @short() })
 }
 
 fn Performer.work(edit self, wanted: Int) {
@@ -56,12 +77,32 @@ fn Performer.recount(edit self, pick: Int, wanted: Int) {
   @report(:correction(@batches[at].report, amount))
 }
 
+fn Performer.cut(edit self, wanted: Int) {
+  if @trouble is :nothing { return }
+  total = max(@quantity - wanted, 0)
+  if @is_open() {
+    @cut_by += @quantity - total
+    @quantity = total
+  }
+
+  @report(:cut(total, "no paper"))
+}
+
+fn Performer.stop(edit self) {
+  if @trouble is not :cuts_and_stops { return }
+  if @is_open() { @is_stopped = true }
+  @report(:stopped("no ink"))
+}
+
 fn Performer.read(edit self, request: Request, is_willing: Bool) {
   if not @answers.has(request.id) {
-    if is_willing and not @is_canceled and request.based_on == @version {
+    if is_willing and @is_open() and request.based_on == @version {
       @version = request.id
       match request.change {
-        :resize(total) => @quantity = total
+        :resize(total) => {
+          @quantity = total
+          @cut_by = 0
+        }
         :cancel => @is_canceled = true
       }
 
@@ -94,12 +135,21 @@ type Race {
   may_try_again: Bool = false,
   // The lowest maximum that's been shown since the customer last asked for more.
   promised: Int,
+  // The order as the events have described it.
+  told_quantity: Int,
+  is_told_of_stop: Bool = false,
 }
 
-fn Race.new(quantity: Int) -> Race {
-  var performer = Performer { quantity }
+fn Race.new(quantity: Int, trouble: Trouble) -> Race {
+  var performer = Performer { trouble, quantity }
   performer.work(0)
-  var race = Race { order: Order.new(quantity), performer, promised: quantity }
+  var race = Race {
+    order: Order.new(quantity),
+    performer,
+    promised: quantity,
+    told_quantity: quantity,
+  }
+
   race.run(:read_next_report)
   race
 }
@@ -113,6 +163,8 @@ fn Race.run(edit self, step: Step) {
     :cancel => @ask(:cancel)
     :work(amount) => @performer.work(amount)
     :recount(pick, amount) => @performer.recount(pick, amount)
+    :cut(amount) => @performer.cut(amount)
+    :stop => @performer.stop()
     :read_request(pick, is_willing) => if from_end(@requests.size, pick) is some(at) {
       @performer.read(@requests[at], is_willing)
     }
@@ -142,6 +194,7 @@ fn Race.handle(edit self, events: [Event]) {
   for event in events {
     match event {
       :send(request) => {
+        expect not @order.confirmed().is_stopped
         expect request.id == @requests.size + 1
         expect request.based_on == @order.confirmed().version
         expect @open.last() == request.change
@@ -149,10 +202,24 @@ fn Race.handle(edit self, events: [Event]) {
         @may_try_again = @order.unanswered().size == 2
         @requests.push(request)
       }
-      :ended(change, _) => _ = @open.remove(@open.find(change) else panic("{change} ended twice"))
+      :ended(change, outcome) => {
+        _ = @open.remove(@open.find(change) else panic("{change} ended twice"))
+        if @is_told_of_stop { expect outcome == :too_late }
+        if change is :resize(total) and outcome is :accepted | :overshot(_) {
+          @told_quantity = total
+        }
+      }
+      :cut(from, to, _) => {
+        expect from == @told_quantity and to < from
+        @told_quantity = to
+      }
+      :stopped(shortfall, _) => {
+        expect not @is_told_of_stop
+        expect shortfall == @performer.books.first_where(books => books.confirmed.is_stopped)?.short
+        @is_told_of_stop = true
+      }
       :missing(number) => expect number == @order.next_report()
-      :overrun(_) | :unusable(_, _) | :cut(_, _, _) | :stopped(_, _) =>
-        panic("an honest performer caused {event}")
+      :overrun(_) | :unusable(_, _) => panic("an honest performer caused {event}")
     }
   }
 }
@@ -160,9 +227,17 @@ fn Race.handle(edit self, events: [Event]) {
 fn Race.check_figures(edit self) {
   figures = @order.figures()
   books = @performer.books[@order.next_report() - 2]
-  expect Books { confirmed: @order.confirmed(), done: figures.done, left: figures.remaining }
-    == books
+  expect Books {
+    confirmed: @order.confirmed(),
+    done: figures.done,
+    left: figures.remaining,
+    short: figures.shortfall,
+  } == books
+
   expect figures.done + figures.possible == figures.maximum
+  expect @told_quantity == books.confirmed.quantity
+  expect @is_told_of_stop == books.confirmed.is_stopped
+  if @is_told_of_stop { expect @open.is_empty() }
 
   expect figures.maximum <= @promised
   @promised = figures.maximum
@@ -202,7 +277,7 @@ test "the figures match the performer's, and every change ends once" (
   steps: List<Step>,
   is_willing: Bool,
 ) {
-  var race = Race.new(quantity)
+  var race = Race.new(quantity, each(Trouble.all))
   for step in steps { race.run(step) }
   race.settle(is_willing)
   expect race.open.is_empty() and race.order.unsent() is none
@@ -211,7 +286,7 @@ test "the figures match the performer's, and every change ends once" (
 }
 
 test "some outcome reaches the maximum, and none passes it" (quantity: Small, steps: List<Step>) {
-  var race = Race.new(quantity)
+  var race = Race.new(quantity, each(Trouble.all))
   for step in steps {
     // The search makes up its own reports, so none of the performer's may be left waiting.
     race.run(if step is :read_any_report(_) { :read_next_report } else { step })
@@ -224,7 +299,7 @@ test "a willing performer ends up with the last change, unless it was too late" 
   total: Small,
   is_cancel: Bool,
 ) {
-  var race = Race.new(6)
+  var race = Race.new(6, each(Trouble.all))
   for step in steps {
     // Here nothing is refused without cause, and no work is taken back after it has been judged.
     match step {
@@ -240,7 +315,12 @@ test "a willing performer ends up with the last change, unless it was too late" 
   if is_cancel {
     expect performer.left() == 0
   } else {
-    expect performer.quantity == total or performer.done() > total or performer.is_canceled
+    // A cut that's still on its way can lower an order that looked right already.
+    was_cut = performer.quantity < total <= performer.quantity + performer.cut_by
+    expect performer.quantity == total
+      or performer.done() > total
+      or not performer.is_open()
+      or was_cut
   }
 }
 
@@ -250,7 +330,7 @@ test "a cancellation stops a performer that takes one request at a time" (
   after: List<Step>,
 ) {
   // No work is taken back here, since that can reopen an order that was too late to cancel.
-  var race = Race.new(6)
+  var race = Race.new(6, each(Trouble.all))
   for step in before {
     if step is not :cancel | :recount(_, _) { race.run(step) }
   }
