@@ -4,7 +4,7 @@ pub module
 
 must not panic
 
-part proofs/between_reports, proofs/insisting, proofs/two_tries
+part proofs/between_reports, proofs/cuts_and_stops, proofs/insisting, proofs/two_tries
 
 import json { Json }
 import ./core/amendments { Amendments }
@@ -117,6 +117,7 @@ pub proof fn arrival_is_ignored(a: Order, b: Order) {
 // Starts to track an order that the performer has agreed to.
 pub fn Order.new(quantity: Quantity) -> Order {
   claim result.confirmed() == Confirmed { version: 0, quantity }
+  claim result.agreed_total() == quantity
   claim result.unanswered().is_empty() and result.unsent() is none
   claim every number: ReportNumber { result.inbox.heard(number) is none }
 
@@ -127,7 +128,18 @@ pub fn Order.figures(self) -> Figures {
   claim result.done == work_in(@inbox.taken)
   claim result.done + result.possible == result.maximum and result.remaining <= result.possible
   claim result.remaining
-    == if @confirmed().is_canceled { 0 } else { max(@confirmed().quantity - result.done, 0) }
+    == if @has_ended() { 0 } else { max(@confirmed().quantity - result.done, 0) }
+
+  // All of the agreed total is accounted for, until the customer gives up the rest.
+  claim if @confirmed().is_canceled {
+    result.shortfall == 0
+  } else {
+    result.done + result.remaining + result.shortfall == max(@agreed_total(), result.done)
+  }
+
+  claim if @confirmed().is_stopped {
+    result.possible == 0 and @unanswered().is_empty() and @unsent() is none
+  }
 
   // The maximum covers every total that's been asked for, and is no higher than it has to be.
   claim every request in @unanswered() {
@@ -175,7 +187,7 @@ pub fn Order.ask(edit self, change: Change) -> List<Event> {
     == (old self).books([]).after_asking(change).at_rest(@figures().done, @inbox.held.size > 0)
 
   // Asking changes nothing that's confirmed or done.
-  claim @confirmed() == (old self).confirmed()
+  claim @confirmed() == (old self).confirmed() and @agreed_total() == (old self).agreed_total()
   claim identical(@tally, old @tally) and identical(@inbox, old @inbox)
 
   claim @figures().maximum <= (old self).figures().maximum or change == :resize(@figures().maximum)
@@ -192,6 +204,8 @@ pub fn Order.ask(edit self, change: Change) -> List<Event> {
     }
   }
 
+  claim if @confirmed().is_stopped { result == [:ended(change, :too_late)] }
+
   // With nothing in its way, a change that would make a difference goes out at once.
   spec before = (old self).figures()
   spec makes_sense = match change {
@@ -199,14 +213,14 @@ pub fn Order.ask(edit self, change: Change) -> List<Event> {
     :cancel => before.remaining > 0
   }
 
-  claim if makes_sense and (old self).unanswered().is_empty() and not @confirmed().is_canceled {
+  claim if makes_sense and (old self).unanswered().is_empty() and not @has_ended() {
     result.last() is some(:send(_))
   }
 
   // Nobody is told to give up on a change that could still make a difference.
   claim if result.has(:ended(change, :too_late)) {
     match change {
-      :resize(total) => total < @figures().done or @confirmed().is_canceled
+      :resize(total) => total < @figures().done or @has_ended()
       :cancel => @figures().possible == 0
     }
   }
@@ -281,10 +295,30 @@ pub fn Order.receive(edit self, report: Report) -> List<Event> fails Conflict {
     @figures().maximum <= (old self).figures().maximum + overrun_in(result)
   }
 
-  // What's confirmed changes only by an acceptance, and the caller is told the truth about it.
-  spec before = (old self).confirmed()
-  claim promises.is_agreed(before, @confirmed(), start.unanswered, @inbox.taken[counted..])
-  claim if succeeds { promises.tells_of_acceptances(before, @confirmed(), result) }
+  // What's agreed changes only by an acceptance, and the caller is told the truth about it.
+  spec before = (old self).as_agreed()
+  claim promises.is_agreed(before, @as_agreed(), start.unanswered, @inbox.taken[counted..])
+  claim if succeeds { promises.tells_of_acceptances(before, @as_agreed(), result) }
+
+  // Only a cut or a stop changes anything else that's confirmed, and the caller hears of that too.
+  claim promises.is_agreed_or_cut(
+    start.confirmed,
+    @confirmed(),
+    start.unanswered,
+    @inbox.taken[counted..],
+  )
+  claim if succeeds {
+    promises.tells_of_cuts_and_stops(start.confirmed, @confirmed(), result)
+  }
+
+  // Neither raises the order or its maximum, or erases work.
+  claim if promises.only_cuts_or_stops(@inbox.taken[counted..]) {
+    @confirmed().quantity <= start.confirmed.quantity
+      and @figures().maximum <= (old self).figures().maximum
+      and @figures().done == (old self).figures().done
+  }
+
+  claim if succeeds and @confirmed().is_stopped { promises.sends_nothing(result) }
 
   // A request is settled only by an answer to it, which is this report or one that was waiting.
   claim every id: RequestId {
@@ -304,7 +338,7 @@ pub fn Order.receive(edit self, report: Report) -> List<Event> fails Conflict {
       and start.unsent is none
       and start.unanswered.any(request => request.based_on < before.version) {
     @amendments.is_canceling()
-      or @confirmed().is_canceled
+      or @has_ended()
       or (@figures().remaining == 0 and @inbox.held.is_empty())
   }
 
@@ -316,7 +350,7 @@ pub fn Order.receive(edit self, report: Report) -> List<Event> fails Conflict {
     not promises.tells_of_refused_cancellation(result)
       and (@amendments.is_canceling()
         or @unsent() == :cancel
-        or @confirmed().is_canceled
+        or @has_ended()
         or (@figures().possible == 0 and @inbox.held.is_empty()))
   }
 
@@ -354,7 +388,7 @@ pub fn Order.receive(edit self, report: Report) -> List<Event> fails Conflict {
       == start.after_reports(@inbox.taken, counted, @inbox.premature)
     invariant promises.is_agreed(
       before,
-      @amendments.confirmed,
+      @amendments.as_agreed(),
       start.unanswered,
       @inbox.taken[counted..],
     )
@@ -369,10 +403,13 @@ pub fn Order.receive(edit self, report: Report) -> List<Event> fails Conflict {
     invariant acceptances_stand(before, @amendments, events)
     invariant promises.has_correction(@inbox.taken[counted..])
       or lateness_stands(@amendments, @tally.done, events)
-    invariant @amendments.unsent == start.unsent or is_second_try(old @amendments, @amendments)
+    invariant @amendments.unsent == start.unsent
+      or is_second_try(old @amendments, @amendments)
+      or is_dropped(@amendments)
     invariant if start.unsent is none
         and start.unanswered.any(request => request.based_on < before.version) {
       @amendments.confirmed.is_canceled
+        or @amendments.confirmed.is_stopped
         or @amendments.unsent == :cancel
         or @amendments.unanswered.any(request => request.based_on < @amendments.confirmed.version)
     }
@@ -391,7 +428,7 @@ pub fn Order.receive(edit self, report: Report) -> List<Event> fails Conflict {
     is_premature = @inbox.premature.has(next.number)
 
     // These steps save long searches, which each importer would have to repeat.
-    spec so_far = @amendments.confirmed
+    spec so_far = @amendments.as_agreed()
     prove start.after_reports(@inbox.taken, counted, @inbox.premature)
       == @amendments.books(events).after_report(next, earlier, is_premature)
     apply(next, is_premature, proof_only(earlier), edit @amendments, edit @tally, edit events)
@@ -399,7 +436,7 @@ pub fn Order.receive(edit self, report: Report) -> List<Event> fails Conflict {
     proof agreement_lasts(
       before,
       so_far,
-      @amendments.confirmed,
+      @amendments.as_agreed(),
       start.unanswered,
       earlier[counted..],
       next.news,
@@ -408,6 +445,7 @@ pub fn Order.receive(edit self, report: Report) -> List<Event> fails Conflict {
 
   proof insistence_lasts(old @amendments, @inbox.taken, counted, @inbox.premature)
   proof reports_add_no_tries(old @amendments, @inbox.taken, counted, @inbox.premature)
+  proof cuts_and_stops_last(old @amendments, @inbox.taken, counted, @inbox.premature)
   spec announced = overrun_in(events)
   if @inbox.has_gap() { events.push(:missing(@inbox.next_number())) }
   @amendments.advance(@tally.done, @inbox.has_gap(), edit events)
@@ -433,10 +471,10 @@ fn apply(
   claim amendments.books(events)
     == (old amendments).books(old events).after_report(report, earlier, is_premature)
 
-  // Nothing changes what's confirmed but the acceptance of an unanswered request, which always
+  // Nothing changes what's agreed but the acceptance of an unanswered request, which always
   // does unless it was premature.
   spec before = old amendments
-  claim amendments.confirmed == before.confirmed
+  claim amendments.as_agreed() == before.as_agreed()
     or before.unanswered.any(request => report.news == :accepted(request.id))
   claim every request in before.unanswered {
     if report.news == :accepted(request.id) and not is_premature {
@@ -444,6 +482,13 @@ fn apply(
         :resize(total) => Confirmed { version: request.id, quantity: total }
         :cancel => Confirmed { ..before.confirmed, version: request.id, is_canceled: true }
       }
+    }
+  }
+
+  claim every request in before.unanswered {
+    if report.news == :accepted(request.id) and not is_premature {
+      amendments.agreed_total()
+        == if request.change is :resize(total) { total } else { before.agreed_total() }
     }
   }
 
@@ -462,7 +507,13 @@ fn apply(
     lateness_stands(amendments, tally.done, events)
   }
 
-  claim amendments.unsent == before.unsent or is_second_try(before, amendments)
+  claim amendments.unsent == before.unsent
+    or is_second_try(before, amendments)
+    or is_dropped(amendments)
+  claim if before.confirmed.is_stopped {
+    amendments.confirmed == before.confirmed and amendments.unsent == before.unsent
+  }
+
   claim every request in amendments.unanswered { before.unanswered.has(request) }
   claim every change: Change {
     amendments.accounts_for(change, events) == before.accounts_for(change, old events)
@@ -504,6 +555,13 @@ spec fn Order.books(self, events: [Event]) -> Books {
     unsent: @unsent(),
   }
 }
+
+spec fn Order.as_agreed(self) -> Confirmed { promises.as_agreed(@confirmed(), @amendments.agreed) }
+
+// The quantity that was placed, or the last resize that was accepted.
+pub spec fn Order.agreed_total(self) -> Int { @as_agreed().quantity }
+
+pub spec fn Order.has_ended(self) -> Bool { @confirmed().is_canceled or @confirmed().is_stopped }
 
 pub spec fn Order.requests_made(self) -> Int { @books([]).was_accepted.size }
 

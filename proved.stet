@@ -1,7 +1,7 @@
 // Rules about several calls. This file is only here for its proofs, and can't be imported.
 
 import ./amend { Change, Event, Order, Report, RequestId, overrun_in }
-import ./core/promises { answers, cancellations_in }
+import ./core/promises { answers, cancellations_in, sends_nothing }
 
 pub type Input = ask(Change) | receive(Report)
 
@@ -29,7 +29,7 @@ pub fn stays_within_maximum(edit order: Order, inputs: [Input]) -> List<Event> {
 }
 
 // Nothing that arrived before a request was made can settle it. Until an answer to it arrives, it
-// doesn't take effect, and it stays unanswered unless another request cancels the order.
+// doesn't take effect, and it stays unanswered unless the order is canceled or stopped.
 pub fn waits_for_its_answer(edit order: Order, id: RequestId, inputs: [Input]) {
   proved require id > order.requests_made()
   proved require every input in inputs {
@@ -57,6 +57,27 @@ pub fn tries_twice_at_most(edit order: Order, inputs: [Input]) -> List<Event> {
   var events = order.ask(:cancel)
   for input in inputs {
     invariant cancellations_in(events) + order.tries_left() <= 2
+
+    match input {
+      :ask(change) => events.append(order.ask(change))
+      :receive(report) => events.append(order.receive(report) catch _ { continue })
+    }
+  }
+
+  events
+}
+
+// Once the performer has stopped, nothing is sent and nothing remains, whatever follows.
+pub fn stays_stopped(edit order: Order, inputs: [Input]) -> List<Event> {
+  proved require order.confirmed().is_stopped
+
+  claim order.confirmed() == (old order).confirmed()
+  claim sends_nothing(result) and order.unanswered().is_empty()
+  claim order.figures().remaining == 0 and order.figures().possible == 0
+
+  var events = List<Event>()
+  for input in inputs {
+    invariant order.confirmed() == (old order).confirmed() and sends_nothing(events)
 
     match input {
       :ask(change) => events.append(order.ask(change))

@@ -4,6 +4,7 @@ import bytes { Bytes }
 import json { Json }
 import ./events { Event, Flaw, Outcome }
 import ./messages { Change, News, Quantity, Request, RequestId, Version }
+import ./promises
 import ./rulebook { Books }
 
 // The order as the performer last confirmed it.
@@ -281,6 +282,11 @@ pub fn Amendments.cut(edit self, total: Quantity, reason: Str, edit events: List
 }
 
 pub fn Amendments.stop(edit self, reason: Str, done: Quantity, edit events: List<Event>) {
+  claim @books(events) == (old self).books(old events).after_stop(reason, done)
+  claim every other: Change {
+    @accounts_for(other, events) == (old self).accounts_for(other, old events)
+  }
+
   if @has_ended() { return }
 
   overtaken = replace(edit @unanswered, [])
@@ -329,6 +335,8 @@ pub spec fn Amendments.accounts_for(self, change: Change, events: [Event]) -> In
     + @unanswered.count(request => request.change == change)
     + events.count(event => event is :ended(ended, _) and ended == change)
 }
+
+pub spec fn Amendments.as_agreed(self) -> Confirmed { promises.as_agreed(@confirmed, @agreed) }
 
 pub spec fn Amendments.books(self, events: [Event]) -> Books {
   Books {

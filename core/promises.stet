@@ -5,7 +5,12 @@ import ./amendments { Confirmed }
 import ./events { Event }
 import ./messages { Change, News, Quantity, Request }
 
-// Each difference from what was confirmed before was asked for, and accepted by one of the reports.
+// The order as the customer and the performer agreed it, without any cut or stop.
+pub spec fn as_agreed(now: Confirmed, agreed: Quantity?) -> Confirmed {
+  Confirmed { ..now, quantity: agreed else now.quantity, is_stopped: false }
+}
+
+// Each difference from what was agreed before was asked for, and accepted by one of the reports.
 pub spec fn is_agreed(
   before: Confirmed,
   now: Confirmed,
@@ -36,7 +41,42 @@ pub spec fn has_cut_to(quantity: Int, reports: [News]) -> Bool {
   reports.any(news => news is :cut(total, _) and total == quantity)
 }
 
-// The caller hears of every change to the order, and of no acceptance that didn't change it.
+// A new quantity is one that was asked for and accepted, or else a cut to less than that or less
+// than the old one. Nothing changes an order that has ended.
+pub spec fn is_agreed_or_cut(
+  before: Confirmed,
+  now: Confirmed,
+  asked: [Request],
+  reports: [News],
+) -> Bool {
+  if before.is_canceled or before.is_stopped { return now == before }
+  is_cut = has_cut_to(now.quantity, reports)
+  now.quantity == before.quantity
+    or (is_cut and now.quantity < before.quantity)
+    or any request in asked {
+      request.change is :resize(total)
+        and reports.has(:accepted(request.id))
+        and (now.quantity == total or (is_cut and now.quantity < total))
+    }
+}
+
+// The caller hears of a new quantity, and hears of a stop just when the order stops.
+pub spec fn tells_of_cuts_and_stops(before: Confirmed, now: Confirmed, events: [Event]) -> Bool {
+  events.any(event => event is :stopped(_, _)) == (now.is_stopped and not before.is_stopped)
+    and (now.quantity == before.quantity
+      or events.any(event => gives_quantity(event, now.quantity)))
+}
+
+spec fn gives_quantity(event: Event, quantity: Int) -> Bool {
+  event is :cut(_, total, _) | :ended(:resize(total), :accepted | :overshot(_))
+    and total == quantity
+}
+
+pub spec fn only_cuts_or_stops(reports: [News]) -> Bool {
+  reports.all(news => news is :cut(_, _) | :stopped(_))
+}
+
+// The caller hears of every change to what's agreed, and of no acceptance that didn't change it.
 pub spec fn tells_of_acceptances(before: Confirmed, now: Confirmed, events: [Event]) -> Bool {
   events.has(:ended(:cancel, :accepted)) == (now.is_canceled and not before.is_canceled)
     and (now.quantity == before.quantity or events.any(event => accepted_total(event) is not none))
@@ -51,7 +91,7 @@ pub spec fn accepted_total(event: Event) -> Int? {
 
 // Each change that's called too late could no longer make a difference to the confirmed order.
 pub spec fn is_right_about_lateness(now: Confirmed, done: Int, events: [Event]) -> Bool {
-  now.is_canceled or every event in events {
+  now.is_canceled or now.is_stopped or every event in events {
     match event {
       :ended(:resize(total), :too_late) => total < done
       :ended(:cancel, :too_late) => now.quantity <= done
@@ -82,7 +122,7 @@ pub spec fn tells_of_refused_cancellation(events: [Event]) -> Bool {
   events.any(event => event is :ended(:cancel, :refused(_)))
 }
 
-// The request hasn't taken effect, and hasn't ended unless another has canceled the order.
+// The request hasn't taken effect, and hasn't ended unless the order has.
 pub spec fn is_unsettled(
   id: Int,
   now: Confirmed,
@@ -90,7 +130,10 @@ pub spec fn is_unsettled(
   requests_made: Int,
 ) -> Bool {
   now.version != id
-    and (id > requests_made or unanswered.any(request => request.id == id) or now.is_canceled)
+    and (id > requests_made
+      or unanswered.any(request => request.id == id)
+      or now.is_canceled
+      or now.is_stopped)
 }
 
 pub spec fn answers(news: News, id: Int) -> Bool {
@@ -100,6 +143,8 @@ pub spec fn answers(news: News, id: Int) -> Bool {
 pub spec fn has_correction(reports: [News]) -> Bool {
   reports.any(news => news is :correction(_, _))
 }
+
+pub spec fn sends_nothing(events: [Event]) -> Bool { events.all(event => event is not :send(_)) }
 
 pub spec fn cancellations_in(events: [Event]) -> Int {
   events.count(event => event is :send(request) and request.change is :cancel)

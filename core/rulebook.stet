@@ -127,7 +127,7 @@ spec fn Books.after_cut(self, report: Report, total: Quantity, reason: Text) -> 
 }
 
 // A stop ends an order that's still open, and then each change that's under way, oldest first.
-spec fn Books.after_stop(self, reason: Text, done: Quantity) -> Books {
+pub spec fn Books.after_stop(self, reason: Text, done: Quantity) -> Books {
   if @is_over() { return self }
   books = Books {
     ..self,

@@ -20,7 +20,7 @@ proof fn agreement_lasts(
 
 // After a resize is accepted, no other is unanswered.
 spec fn acceptances_stand(before: Confirmed, now: Amendments, events: [Event]) -> Bool {
-  promises.tells_of_acceptances(before, now.confirmed, events)
+  promises.tells_of_acceptances(before, now.as_agreed(), events)
     and (now.confirmed.is_canceled or not before.is_canceled)
     and (now.unanswered.all(request => request.change is :cancel)
       or events.all(event => promises.accepted_total(event) is none))
@@ -30,6 +30,9 @@ spec fn acceptances_stand(before: Confirmed, now: Amendments, events: [Event]) -
 spec fn is_second_try(before: Amendments, now: Amendments) -> Bool {
   before.is_canceling() and before.unsent is none and now.is_second_try
 }
+
+// A stop has ended any unsent change.
+spec fn is_dropped(now: Amendments) -> Bool { now.confirmed.is_stopped and now.unsent is none }
 
 // After a cancellation is too late, no unanswered resize could leave more to do.
 spec fn lateness_stands(now: Amendments, done: Int, events: [Event]) -> Bool {

@@ -3,7 +3,7 @@
 
 part of amend
 
-// The cancellation is accepted, or it's due a second try, or it's still unanswered.
+// The order has ended, or the cancellation is due a second try, or it's still unanswered.
 spec fn still_insists(asked: [Request], reports: [News], now: Books) -> Bool {
   promises.refuses_in_order(asked, reports)
     or (not promises.tells_of_refused_cancellation(now.events)
@@ -11,7 +11,10 @@ spec fn still_insists(asked: [Request], reports: [News], now: Books) -> Bool {
 }
 
 spec fn is_past_first_try(now: Books) -> Bool {
-  if now.confirmed.is_canceled { return now.unanswered.is_empty() and now.unsent is none }
+  if now.confirmed.is_canceled or now.confirmed.is_stopped {
+    return now.unanswered.is_empty() and now.unsent is none
+  }
+
   now.unsent == :cancel and now.unanswered.all(request => request.change is :resize(_))
 }
 
@@ -23,6 +26,7 @@ spec fn is_first_try(asked: [Request], reports: [News], now: Books) -> Bool {
     and cancellation.based_on < resize.id < cancellation.id
     and now.unsent is none
     and not now.confirmed.is_canceled
+    and not now.confirmed.is_stopped
     and (now.unanswered == asked
       or (now.unanswered == [cancellation]
         and (cancellation.based_on < now.confirmed.version
