@@ -77,6 +77,7 @@ pub fn stays_stopped(edit order: Order, inputs: [Input]) -> List<Event> {
 
   var events = List<Event>()
   for input in inputs {
+    // The order is still stopped, so the next call can't send anything either.
     invariant order.confirmed() == (old order).confirmed() and sends_nothing(events)
 
     match input {

@@ -41,7 +41,6 @@ proof fn cuts_and_stops_last(
     earlier = sequence[..number - 1]
     report = Report { number, news: sequence[number - 1] }
     so_far = start.books([]).after_reports(earlier, counted, premature)
-    prove earlier[..counted] == sequence[..counted]
     cuts_and_stops_last(start, earlier, counted, premature)
     stays_on_record(so_far, report, earlier, premature.has(number))
     keeps_promises_after_report(
@@ -54,8 +53,6 @@ proof fn cuts_and_stops_last(
       premature.has(number),
     )
     only_lowers(so_far, report, earlier, premature.has(number))
-    prove sequence == earlier + [report.news]
-    prove sequence[counted..] == earlier[counted..] + [report.news]
   }
 }
 

@@ -61,7 +61,6 @@ proof fn insistence_lasts(
       earlier,
       premature.has(number),
     )
-    prove sequence[counted..] == earlier[counted..] + [sequence[number - 1]]
   }
 }
 
