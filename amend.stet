@@ -378,84 +378,118 @@ pub fn Order.receive(edit self, report: Report) -> List<Event> fails Conflict {
     }
   }
 
-  var events = List<Event>()
-  if not @inbox.add(report, @amendments.requests_made()) { return events }
+  if not @inbox.add(report, @amendments.requests_made()) { return [] }
+  var events = apply_ready(edit @amendments, edit @inbox, edit @tally)
 
-  while @inbox.take_next() is some(next) {
-    decreases @inbox.held.size
-    invariant counted <= @inbox.taken.size
-    invariant @amendments.books(events)
-      == start.after_reports(@inbox.taken, counted, @inbox.premature)
+  proof insistence_lasts(old @amendments, @inbox.taken, counted, @inbox.premature)
+  proof reports_add_no_tries(old @amendments, @inbox.taken, counted, @inbox.premature)
+  proof cuts_and_stops_last(old @amendments, @inbox.taken, counted, @inbox.premature)
+
+  // This saves a long search for the proof of the maximum.
+  proof rest_adds_no_overrun(
+    @amendments.books(events),
+    @inbox.next_number(),
+    @tally.done,
+    @inbox.has_gap(),
+  )
+  if @inbox.has_gap() { events.push(:missing(@inbox.next_number())) }
+  @amendments.advance(@tally.done, @inbox.has_gap(), edit events)
+  events
+}
+
+// Takes each report whose turn has come. This and `apply` take the order's parts, since the order's
+// own claims don't hold between two reports.
+fn apply_ready(edit amendments: Amendments, edit inbox: Inbox, edit tally: Tally) -> List<Event> {
+  proved require tally.matches(inbox.taken)
+
+  claim terminates
+
+  // Reports only move from waiting to taken.
+  claim inbox.taken.starts_with(old inbox.taken) and not inbox.held.has(inbox.next_number())
+  claim identical(inbox.premature, old inbox.premature)
+  claim every number: ReportNumber { inbox.heard(number) == (old inbox).heard(number) }
+  claim if (old inbox).has_marked(amendments.requests_made()) {
+    inbox.has_marked(amendments.requests_made())
+  }
+
+  spec start = old amendments
+  spec counted = old inbox.taken.size
+  claim amendments.requests_made() == start.requests_made()
+  claim amendments.books(result)
+    == start.books([]).after_reports(inbox.taken, counted, inbox.premature)
+  claim tally.matches(inbox.taken)
+  claim tally.done >= old tally.done or promises.has_correction(inbox.taken[counted..])
+  claim amendments.maximum(tally.done) <= start.maximum(old tally.done) + overrun_in(result)
+
+  spec before = start.as_agreed()
+  claim promises.is_agreed(before, amendments.as_agreed(), start.unanswered, inbox.taken[counted..])
+  claim acceptances_stand(before, amendments, result)
+  claim promises.has_correction(inbox.taken[counted..])
+    or lateness_stands(amendments, tally.done, result)
+  claim every id: RequestId {
+    if not (old inbox).holds_answer(id) {
+      not inbox.holds_answer(id) and stays_unsettled(id, start, amendments)
+    }
+  }
+
+  claim changes_stand(start, amendments) and promises.sends_nothing(result)
+  claim every change: Change {
+    amendments.accounts_for(change, result) == start.accounts_for(change, [])
+  }
+
+  var events = List<Event>()
+  while inbox.take_next() is some(next) {
+    decreases inbox.held.size
+    invariant counted <= inbox.taken.size
+    invariant amendments.requests_made() == start.requests_made()
+    invariant amendments.books(events)
+      == start.books([]).after_reports(inbox.taken, counted, inbox.premature)
+    invariant tally.matches(inbox.taken)
+    invariant tally.done >= old tally.done or promises.has_correction(inbox.taken[counted..])
+    invariant amendments.maximum(tally.done) <= start.maximum(old tally.done) + overrun_in(events)
+
     invariant promises.is_agreed(
       before,
-      @amendments.as_agreed(),
+      amendments.as_agreed(),
       start.unanswered,
-      @inbox.taken[counted..],
+      inbox.taken[counted..],
     )
-    invariant every request in @amendments.unanswered { start.unanswered.has(request) }
-
+    invariant acceptances_stand(before, amendments, events)
+    invariant promises.has_correction(inbox.taken[counted..])
+      or lateness_stands(amendments, tally.done, events)
     invariant every id: RequestId {
-      if not promises.answers(report.news, id) and not (old self).is_holding_answer(id) {
-        not @inbox.holds_answer(id) and stays_unsettled(id, old @amendments, @amendments)
+      if not (old inbox).holds_answer(id) {
+        not inbox.holds_answer(id) and stays_unsettled(id, start, amendments)
       }
     }
 
-    invariant acceptances_stand(before, @amendments, events)
-    invariant promises.has_correction(@inbox.taken[counted..])
-      or lateness_stands(@amendments, @tally.done, events)
-    invariant @amendments.unsent == start.unsent
-      or is_second_try(old @amendments, @amendments)
-      or is_dropped(@amendments)
-    invariant if start.unsent is none
-        and start.unanswered.any(request => request.based_on < before.version) {
-      @amendments.confirmed.is_canceled
-        or @amendments.confirmed.is_stopped
-        or @amendments.unsent == :cancel
-        or @amendments.unanswered.any(request => request.based_on < @amendments.confirmed.version)
-    }
-
-    invariant every event in events { event is not :send(_) }
-
+    invariant changes_stand(start, amendments) and promises.sends_nothing(events)
     invariant every change: Change {
-      @amendments.accounts_for(change, events) == (old @amendments).accounts_for(change, [])
+      amendments.accounts_for(change, events) == start.accounts_for(change, [])
     }
 
-    invariant @tally.matches(@inbox.taken)
-    invariant @tally.done >= old @tally.done or promises.has_correction(@inbox.taken[counted..])
-    invariant @amendments.maximum(@tally.done) <= (old self).figures().maximum + overrun_in(events)
-
-    spec earlier = @inbox.taken[..next.number - 1]
-    is_premature = @inbox.premature.has(next.number)
+    spec earlier = inbox.taken[..next.number - 1]
+    is_premature = inbox.premature.has(next.number)
 
     // These steps save long searches, which each importer would have to repeat.
-    spec so_far = @amendments.as_agreed()
-    prove start.after_reports(@inbox.taken, counted, @inbox.premature)
-      == @amendments.books(events).after_report(next, earlier, is_premature)
-    apply(next, is_premature, proof_only(earlier), edit @amendments, edit @tally, edit events)
-    prove @inbox.taken[counted..] == earlier[counted..] + [next.news]
+    spec so_far = amendments.as_agreed()
+    prove start.books([]).after_reports(inbox.taken, counted, inbox.premature)
+      == amendments.books(events).after_report(next, earlier, is_premature)
+    apply(next, is_premature, proof_only(earlier), edit amendments, edit tally, edit events)
+    prove inbox.taken[counted..] == earlier[counted..] + [next.news]
     proof agreement_lasts(
       before,
       so_far,
-      @amendments.as_agreed(),
+      amendments.as_agreed(),
       start.unanswered,
       earlier[counted..],
       next.news,
     )
   }
 
-  proof insistence_lasts(old @amendments, @inbox.taken, counted, @inbox.premature)
-  proof reports_add_no_tries(old @amendments, @inbox.taken, counted, @inbox.premature)
-  proof cuts_and_stops_last(old @amendments, @inbox.taken, counted, @inbox.premature)
-  spec announced = overrun_in(events)
-  if @inbox.has_gap() { events.push(:missing(@inbox.next_number())) }
-  @amendments.advance(@tally.done, @inbox.has_gap(), edit events)
-
-  // The proof of the maximum takes minutes without this step.
-  prove overrun_in(events) == announced
   events
 }
 
-// This takes the order's parts, since the order's own claims don't hold between two reports.
 fn apply(
   report: Report,
   is_premature: Bool,
@@ -510,9 +544,11 @@ fn apply(
   claim amendments.unsent == before.unsent
     or is_second_try(before, amendments)
     or is_dropped(amendments)
-  claim if before.confirmed.is_stopped {
-    amendments.confirmed == before.confirmed and amendments.unsent == before.unsent
+  claim every first: Amendments {
+    if changes_stand(first, before) { changes_stand(first, amendments) }
   }
+
+  claim amendments.requests_made() == before.requests_made()
 
   claim every request in amendments.unanswered { before.unanswered.has(request) }
   claim every change: Change {

@@ -34,6 +34,22 @@ spec fn is_second_try(before: Amendments, now: Amendments) -> Bool {
 // A stop has ended any unsent change.
 spec fn is_dropped(now: Amendments) -> Bool { now.confirmed.is_stopped and now.unsent is none }
 
+// No change has been added, and a cancellation that named an old version hasn't been given up.
+spec fn changes_stand(before: Amendments, now: Amendments) -> Bool {
+  now.unanswered.all(request => before.unanswered.has(request))
+    and (now.unsent == before.unsent or is_second_try(before, now) or is_dropped(now))
+    and (before.unsent is not none
+      or not names_old_version(before)
+      or now.confirmed.is_canceled
+      or now.confirmed.is_stopped
+      or now.unsent == :cancel
+      or names_old_version(now))
+}
+
+spec fn names_old_version(now: Amendments) -> Bool {
+  now.unanswered.any(request => request.based_on < now.confirmed.version)
+}
+
 // After a cancellation is too late, no unanswered resize could leave more to do.
 spec fn lateness_stands(now: Amendments, done: Int, events: [Event]) -> Bool {
   promises.is_right_about_lateness(now.confirmed, done, events)
@@ -45,4 +61,10 @@ spec fn lateness_stands(now: Amendments, done: Int, events: [Event]) -> Bool {
 spec fn stays_unsettled(id: RequestId, before: Amendments, now: Amendments) -> Bool {
   promises.is_unsettled(id, now.confirmed, now.unanswered, now.requests_made())
     or not promises.is_unsettled(id, before.confirmed, before.unanswered, before.requests_made())
+}
+
+// What a call does after its last report announces no overrun.
+proof fn rest_adds_no_overrun(now: Books, next: ReportNumber, done: Quantity, has_gap: Bool) {
+  claim overrun_in(now.asking_for(next, has_gap).at_rest(done, has_gap).events)
+    == overrun_in(now.events)
 }
