@@ -95,7 +95,7 @@ data Stored is Json, Bytes { news: News, report: Report }
 
 fn main() {
   all_news: List<News> = [:progress(30), :correction(1, 20), :accepted(2), :refused(2, "busy")]
-  for news in all_news {
+  for news in all_news + [:cut(60, "no paper"), :stopped("no ink")] {
     stored = Stored { news, report: Report { number: 4, news } }
     Console.print("{news}; {stored.report}")
     Console.print(json.encode(stored))
@@ -108,6 +108,9 @@ fn main() {
     :overrun(5),
     :missing(2),
     :unusable(Report { number: 4, news: :correction(9, 1) }, :no_such_progress),
+    :cut(100, 60, "no paper"),
+    :stopped(30, "no ink"),
+    :unusable(Report { number: 4, news: :cut(70, "no paper") }, :raises_order),
   ]
 
   for event in events { Console.print("{event}") }
@@ -123,9 +126,53 @@ request 2 accepted; report 4: request 2 accepted
 {"news":{"accepted":2},"report":{"number":4,"news":{"accepted":2}}}
 request 2 refused (busy); report 4: request 2 refused (busy)
 {"news":{"refused":[2,"busy"]},"report":{"number":4,"news":{"refused":[2,"busy"]}}}
+cut to 60 (no paper); report 4: cut to 60 (no paper)
+{"news":{"cut":[60,"no paper"]},"report":{"number":4,"news":{"cut":[60,"no paper"]}}}
+stopped (no ink); report 4: stopped (no ink)
+{"news":{"stopped":"no ink"},"report":{"number":4,"news":{"stopped":"no ink"}}}
 send request 3 on version 1: cancel
 resize to 50: too late
 overran by 5
 report 2 is missing
 can't use report 4: it corrects no earlier progress report
+cut from 100 to 60 (no paper)
+stopped, 30 short (no ink)
+can't use report 4: it would raise the order
+END
+
+# What was stored before there were cuts and stops still reads, and an old order can be cut.
+cat > upgrading.stet <<'END'
+import bytes { Bytes }
+import codec
+import json
+import local/amend { Confirmed, Order, Report }
+
+data Stored is Bytes { c: Confirmed, r: Report }
+
+const old_bytes = "8219b05eca82766b81f701c24fb1014161832a8caac4e6e8010501"
+const old_order = `{"amendments":{"confirmed":{"version":1,"quantity":900,"is_canceled":false},`
+  + `"unanswered":[],"was_accepted":[true]},`
+  + `"inbox":{"taken":[{"progress":200},{"accepted":1}],"held":[]},`
+  + `"tally":{"amounts":[[1,200]],"done":200}}`
+
+fn main() {
+  stored = bytes.try_decode<Stored>(codec.from_hex(old_bytes) else panic("it's hex"))
+    else panic("it didn't read")
+  Console.print("{stored.c == Confirmed { version: 1, quantity: 5, is_canceled: true }}")
+  Console.print("{stored.r}")
+
+  var order = json.decode<Order>(old_order)
+  report = json.decode<Report>(`{"number":3,"news":{"cut":[600,"out of paper"]}}`)
+  Console.print("{report}")
+  for event in order.receive(report) { Console.print("{event}") }
+  Console.print("{order.figures().shortfall} short")
+}
+END
+
+prints upgrading.stet <<'END'
+true
+report 1: request 1 refused (a)
+report 3: cut to 600 (out of paper)
+cut from 900 to 600 (out of paper)
+300 short
 END

@@ -1,11 +1,12 @@
 // Runs a million reports through one order, with the first arriving last, and then a long series of
-// amendments. It would take hours if a call's cost grew with the order's history.
+// amendments and of cuts. It would take hours if a call's cost grew with the order's history.
 
 import amend { Order, Report }
 import json
 
 const reports = 1_000_000
 const amendments = 200_000
+const cuts = 200_000
 
 fn main() {
   var order = Order.new(reports)
@@ -20,4 +21,16 @@ fn main() {
   if figures.done != reports - amendments or figures.maximum != reports + amendments {
     panic("got {figures.done} done, of at most {figures.maximum}")
   }
+
+  for cut in 1..=cuts {
+    _ = order.receive(Report { number: order.next_report(), news: :cut(figures.maximum - cut, "") })
+  }
+
+  if order.figures().shortfall != cuts {
+    panic("the cuts left it {order.figures().shortfall} short")
+  }
+
+  _ = order.receive(Report { number: order.next_report(), news: :stopped("") })
+  shortfall = json.decode<Order>(json.encode(order)).figures().shortfall
+  if shortfall != figures.remaining { panic("the stop left it {shortfall} short") }
 }
