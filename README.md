@@ -46,8 +46,8 @@ fn main() {
 | `Order.new(quantity)` | Starts to track an order that the performer has agreed to. |
 | `ask(change)` | Asks for `:resize(total)` or `:cancel`, and returns events. The total includes the work that's done. |
 | `receive(report)` | Takes in a report, and returns events. It fails with `Conflict`, and changes nothing, if a different report had the same number. |
-| `figures()` | `done`, what's `remaining` of the confirmed order, what's still `possible` however your changes turn out, and the `maximum`, which is `done + possible`. |
-| `confirmed()` | The version and quantity that the performer last accepted, and whether it canceled. |
+| `figures()` | `done`, what's `remaining` of the confirmed order, what's still `possible` however your changes turn out, the `maximum`, which is `done + possible`, and the `shortfall` that a cut or a stop has left. |
+| `confirmed()` | The version that the performer last accepted, the quantity after any cut, and whether you canceled the order (`is_canceled`) or the performer stopped it (`is_stopped`). It's never both. |
 | `unanswered()` | The requests to send again after a timeout or a restart. |
 | `unsent()` | The change that's waiting for an earlier one to be answered. |
 | `next_report()` | The first report that hasn't arrived. The figures cover all those before it. |
@@ -73,17 +73,37 @@ Each change ends in one of these ways:
 | `:accepted` | The performer confirmed it. |
 | `:overshot(excess)` | The performer confirmed a shrink, but had already done this much more. |
 | `:refused(reason)` | The performer turned it down. |
-| `:too_late` | The work had passed the new total, nothing was left to cancel, or the order was canceled. **A late shrink doesn't stop the order**, so cancel if you want that. |
+| `:too_late` | The work had passed the new total, nothing was left to cancel, or the order was canceled or stopped. **A late shrink doesn't stop the order**, so cancel if you want that. |
 | `:replaced` | A newer change took its place before it was sent, or before its second try. |
 | `:unneeded` | The order was already that way. |
+
+## Cuts and stops
+The performer can lower or end an order by itself. Neither changes the version, and once the order
+is canceled or stopped, neither does anything.
+
+- A **cut** lowers the confirmed quantity, with the event `:cut(from, to, reason)`. Work that's done
+  stays counted. Your requests go on waiting, and a resize that's accepted afterward sets the
+  quantity, even above the cut. Unsent and later changes are judged against the lowered quantity, so
+  what you meant as a shrink may go out as an increase.
+- A **stop** ends the order for good, with the event `:stopped(shortfall, reason)`. Every change that's
+  under way then ends as too late, oldest first, and so does any that you ask for later.
+
+The agreed total is the quantity that you placed, or your last resize that was accepted. The
+`shortfall` is that total less what's done and what remains, and never less than 0. It follows later
+progress and corrections, and is 0 once your cancellation is accepted.
+
+**When you order the rest elsewhere, go by the `maximum`,** and not by the shortfall, since a resize
+of yours may still be accepted. If an order of 1000 is cut to 600 while your resize to 900 is
+unanswered, the shortfall is 400, but as many as 900 may still come.
 
 ## Limits
 - Only the quantity can be amended.
 - A newer change calls off a cancellation's second try.
 - A resize that's too late leaves the order running, and doesn't stop an increase that's on its way.
 - The maximum takes the reports so far as right, so a correction can pass it.
-- A correction can reopen a finished order, though never a canceled one. A change that ended as too
-  late isn't asked for again, even if the correction comes in the same call, so ask again yourself.
+- A correction can reopen a finished order, though never a canceled or stopped one. A change that
+  ended as too late isn't asked for again, even if the correction comes in the same call, so ask
+  again yourself.
 - A saved order that disagrees with its reports is refused, not mended. It carries no checksum.
 - A report may be early by any amount, so a stray number leaves a gap. Until that's filled, each new
   report brings a `:missing`, and the performer is left to judge what's too late.
@@ -96,16 +116,28 @@ Each change ends in one of these ways:
 - Answer each request with `:accepted(id)` or `:refused(id, reason)`, and answer a repeated one the
   same way. It may refuse one whose `based_on` isn't the id of the last request that it accepted (0
   at first).
-- Stay within the confirmed order, and treat a cancellation as final. Anything more, even by a
-  correction, is counted and raises the maximum, and you get an `:overrun` event.
+- To lower the order by itself, report `:cut(total, reason)`, which in JSON is
+  `{"cut":[600,"out of paper"]}`. The total includes the work that's done. One above the confirmed
+  quantity is unusable.
+- To end the order by itself, report `:stopped(reason)`, which is `{"stopped":"press broke"}`. Report
+  the last progress first. From then on, refuse every request that it hasn't answered, including any
+  that arrive later. Neither a cut nor a stop can be corrected.
+- Stay within the confirmed order, and treat a cancellation or a stop as final. Anything more, even
+  by a correction, is counted and raises the maximum, and you get an `:overrun` event.
 
 ## What's proved
 These hold for every order, including one that was read from JSON, and for any reports, even from a
 performer that breaks the rules above.
 
-- The confirmed order changes only when a report accepts an unanswered request, and then always, to
-  just what that request asked for. You're told of each such change. An answer that arrived before
+- The confirmed order changes only by a cut, by a stop, or when a report accepts an unanswered
+  request. An acceptance always changes it, to just what that request asked for, and nothing else
+  changes the version or the agreed total. You're told of each change. An answer that arrived before
   its request was made doesn't count, and the request goes on waiting for its own.
+- A cut or a stop never raises the order or its maximum, and never changes the work done.
+- Unless your cancellation was accepted, `done`, `remaining` and `shortfall` add up to the agreed
+  total, or to `done` if that's more. Once it's accepted, the shortfall is 0.
+- A stop ends any order that's still open when it has its turn. From then on, whatever follows,
+  nothing is sent, nothing remains, and each change that you ask for is too late.
 - Whatever reports follow, the work done stays within a maximum that you were given, plus any
   overruns that are announced, unless you ask for more than that maximum. An overrun is exactly the
   rise in the work done beyond what remained of the confirmed order.
@@ -116,16 +148,18 @@ performer that breaks the rules above.
 - Each request gets the next id, and builds on the version that's confirmed when it's made. Only the
   newest change that's under way is sent.
 - A cancellation that was sent on what's now an old version gets a second try if it's refused, unless
-  a newer change is waiting, or nothing remains and no report is known to be missing.
+  a newer change is waiting, the performer stops, or nothing remains and no report is known to be
+  missing.
 - A cancellation that's refused while a resize is unanswered doesn't end as refused, unless a newer
   change is waiting. It's kept until the resize is answered and then sent again, unless you replace
-  it, or nothing could remain and no report is known to be missing.
+  it, the performer stops, or nothing could remain and no report is known to be missing.
 - Once you cancel, at most two cancellations are sent before you cancel again.
 - Every change is either still under way or has been reported as ended just once. It gets the outcome
   in the table above. core/rulebook.stet has the exact rules, and `ask` and `receive` return just the
   events that it calls for, including `:missing` and `:unusable`.
 - A change is called too late only if the work had passed its total, nothing was left to cancel, or
-  the order was canceled. A correction may take that work back afterward, even in the same call.
+  the order was canceled or stopped. A correction may take that work back afterward, even in the
+  same call.
 - A refused request that the work had overtaken is called too late, unless it's due a second try.
   So is an unsent change, as soon as the work overtakes it and no report is known to be missing.
 - A change stays unsent only while it's behind an unanswered request.
@@ -136,23 +170,27 @@ The proofs stop at what the order has been told. They can't show that the perfor
 true, or that you pass on the requests and save the order. A mistaken answer that arrives after its
 request was made looks just like a real one. A saved order has no record of its first quantity or of
 what its answered requests asked for, so reading can't notice an edit that still adds up, such as a
-different quantity, `is_canceled` set to false, or an unsent change that's been taken out.
+different quantity or agreed total, `is_canceled` set to false, or an unsent change that's been taken
+out.
 
 ## What's checked at run time
 - A `Quantity`, a report number or a request id from outside has to be in range.
 - A saved order is refused unless `done` and each amount match a recount of its reports, its next
   report isn't among those that are waiting, a report accepted its confirmed version, its requests fit
-  together, and any unsent change has a reason to wait.
+  together, and any unsent change has a reason to wait. It has to be stopped just if its reports
+  have a stop and it isn't canceled, and to record its agreed total just if they have a cut. A
+  quantity below that total has to be one that a report cut it to.
 
 ## What's only tested
 - That some outcome really reaches the maximum, against a search of all the outcomes.
 - That the figures match a simulated performer's own, over links that lose, repeat and reorder
-  messages, and that every change ends once the links recover.
+  messages, with and without cuts and stops, and that every change ends once the links recover.
 - That the JSON text of an order or a message reads back as it was written, and keeps its form.
 - That a saved order that has lost a field is refused. The exceptions are `unsent` and `premature`,
   which undamaged saves can lack too.
+- That a save from before there were cuts and stops still reads, with a shortfall of 0.
 - That another project can add the package, and that the example above prints what it says
   (test/importing.sh). That also checks the words for each kind of event and report, and samples
   those for outcomes and flaws.
-- Speed: test/long_order.stet takes one order through 1.4 million reports, and then saves and reads
-  it, in about a second.
+- Speed: test/long_order.stet takes one order through 1.6 million reports, and saves and reads it
+  twice, in about a second.

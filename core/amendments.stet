@@ -7,7 +7,7 @@ import ./messages { Change, News, Quantity, Request, RequestId, Version }
 import ./promises
 import ./rulebook { Books }
 
-// The order as the performer last confirmed it.
+// The order as the performer last confirmed, cut or stopped it.
 pub data Confirmed {
   version: Version,
   quantity: Quantity,
