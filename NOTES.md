@@ -36,7 +36,7 @@ None.
   not by when they arrived. If the resize is refused first, the cancellation's refusal is final.
 - An accepted cancellation ends an unanswered resize as too late.
 - A resize or a second cancellation that's asked for during a cancellation waits for its answer,
-  unless the work overtakes it first.
+  unless the work overtakes it or the performer stops first.
 - A report that makes no sense uses up its number and has no other effect. That covers an answer to
   no request, an answer that contradicts an earlier one, and a correction of anything but an earlier
   progress report.
@@ -49,5 +49,5 @@ None.
   An unsent one is too late even if an earlier report in the same call had cleared its way.
 - A cut is compared with the confirmed quantity alone. One above that is unusable, even if it's
   within the agreed total, the work done or an unanswered increase.
-- A change that isn't accepted leaves the shortfall as it is. That includes a resize to just what the
-  order was cut to, which isn't needed, and a cancellation that a cut has made too late.
+- A change that isn't accepted leaves the shortfall as it is. That includes a resize to just what
+  the order was cut to, which isn't needed, and a cancellation that a cut has made too late.

@@ -85,8 +85,8 @@ is canceled or stopped, neither does anything.
   stays counted. Your requests go on waiting, and a resize that's accepted afterward sets the
   quantity, even above the cut. Unsent and later changes are judged against the lowered quantity, so
   what you meant as a shrink may go out as an increase.
-- A **stop** ends the order for good, with the event `:stopped(shortfall, reason)`. Every change that's
-  under way then ends as too late, oldest first, and so does any that you ask for later.
+- A **stop** ends the order for good, with the event `:stopped(shortfall, reason)`. Every change
+  that's under way then ends as too late, oldest first, and so does any that you ask for later.
 
 The agreed total is the quantity that you placed, or your last resize that was accepted. The
 `shortfall` is that total less what's done and what remains, and never less than 0. It follows later
@@ -119,9 +119,9 @@ unanswered, the shortfall is 400, but as many as 900 may still come.
 - To lower the order by itself, report `:cut(total, reason)`, which in JSON is
   `{"cut":[600,"out of paper"]}`. The total includes the work that's done. One above the confirmed
   quantity is unusable.
-- To end the order by itself, report `:stopped(reason)`, which is `{"stopped":"press broke"}`. Report
-  the last progress first. From then on, refuse every request that it hasn't answered, including any
-  that arrive later. Neither a cut nor a stop can be corrected.
+- To end the order by itself, report `:stopped(reason)`, which is `{"stopped":"press broke"}`.
+  Report the last progress first. From then on, refuse every request that it hasn't answered,
+  including any that arrive later. Neither a cut nor a stop can be corrected.
 - Stay within the confirmed order, and treat a cancellation or a stop as final. Anything more, even
   by a correction, is counted and raises the maximum, and you get an `:overrun` event.
 
@@ -170,8 +170,8 @@ The proofs stop at what the order has been told. They can't show that the perfor
 true, or that you pass on the requests and save the order. A mistaken answer that arrives after its
 request was made looks just like a real one. A saved order has no record of its first quantity or of
 what its answered requests asked for, so reading can't notice an edit that still adds up, such as a
-different quantity or agreed total, `is_canceled` set to false, or an unsent change that's been taken
-out.
+different quantity or agreed total, `is_canceled` set to false, or an unsent change that's been
+taken out.
 
 ## What's checked at run time
 - A `Quantity`, a report number or a request id from outside has to be in range.
