@@ -19,6 +19,9 @@ None.
 11. Unless my cancellation was accepted, the work done, what remains and the shortfall add up to the
     agreed total, or to the work done if that's more.
 12. Once the performer has stopped, nothing is sent and nothing remains.
+13. On an open order, work within the allowance is never called an overrun, and any rise beyond it
+    always is.
+14. An order with an allowance of 0 behaves just as orders did before there were allowances.
 
 ## Other rules
 - A report that's early changes no figure until those before it have arrived.
@@ -27,6 +30,12 @@ None.
 - A shrink to exactly the work done isn't too late, and a finished order can still be increased.
 - A change that's too late still replaces an unsent one.
 - The maximum includes an increase that hasn't been sent yet.
+- While the order is open, the maximum and what's possible include the allowance, on top of each
+  quantity that the order could end up with. Overs bring no event, so rule 2 would fail otherwise.
+  For that rule, a resize asks for its total plus the allowance.
+- The maximum stops at the largest Int, as the work done does.
+- A cancellation can be too late while overs are still possible.
+- A save that has lost its allowance looks just like an older one, and reads with an allowance of 0.
 - A refusal that ends a request is reported as too late, whatever reason it gives, if the work had
   overtaken the request by then.
 - If a newer change is waiting when a cancellation's refusal has its turn, the cancellation ends
