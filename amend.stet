@@ -114,14 +114,14 @@ pub proof fn arrival_is_ignored(a: Order, b: Order) {
   claim a.next_report() == b.next_report() and a.figures().done == b.figures().done
 }
 
-// Starts to track an order that the performer has agreed to.
-pub fn Order.new(quantity: Quantity) -> Order {
+// Starts to track an order that the performer has agreed to, with an allowance for overs.
+pub fn Order.new(quantity: Quantity, allowance: Quantity = 0) -> Order {
   claim result.confirmed() == Confirmed { version: 0, quantity }
-  claim result.agreed_total() == quantity
+  claim result.agreed_total() == quantity and result.allowance() == allowance
   claim result.unanswered().is_empty() and result.unsent() is none
   claim every number: ReportNumber { result.inbox.heard(number) is none }
 
-  Order { amendments: Amendments.new(quantity), inbox: Inbox.new(), tally: Tally.new() }
+  Order { amendments: Amendments.new(quantity, allowance), inbox: Inbox.new(), tally: Tally.new() }
 }
 
 pub fn Order.figures(self) -> Figures {
@@ -163,6 +163,9 @@ pub fn Order.figures(self) -> Figures {
 }
 
 pub fn Order.confirmed(self) -> Confirmed { @amendments.confirmed }
+
+// How many units the performer may make beyond the confirmed quantity, while the order is open.
+pub fn Order.allowance(self) -> Quantity { @amendments.allowance }
 
 // The requests to send again after a timeout or a restart, oldest first.
 pub fn Order.unanswered(self) -> [Request] { @amendments.unanswered }

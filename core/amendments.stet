@@ -56,6 +56,8 @@ pub type Amendments {
   was_accepted: List<Bool>,
   // The agreed total, from the first cut on. Until then, that's the confirmed quantity.
   pub readonly agreed: Quantity?,
+  // How many overs the performer may make, beyond whatever quantity is confirmed.
+  pub readonly allowance: Quantity = 0,
 }
   claim @confirmed.quantity <= (@agreed else @confirmed.quantity)
   claim @unanswered.size <= 2
@@ -98,9 +100,9 @@ pub Amendments is Json { omits_defaults = true }
 
 pub Amendments is Equal
 
-pub fn Amendments.new(quantity: Quantity) -> Amendments {
+pub fn Amendments.new(quantity: Quantity, allowance: Quantity) -> Amendments {
   confirmed = Confirmed { version: 0, quantity }
-  Amendments { confirmed, unanswered: [], unsent: none, was_accepted: [], agreed: none }
+  Amendments { confirmed, unanswered: [], unsent: none, was_accepted: [], agreed: none, allowance }
 }
 
 fn Amendments.has_ended(self) -> Bool { @confirmed.is_canceled or @confirmed.is_stopped }

@@ -146,13 +146,20 @@ test "a saved order that doesn't say whether it's canceled is refused" {
   expect json.decode<Order>(saved.replace(`,"is_canceled":false`, "")) fails json.Error { .. }
 }
 
+const older = `{"amendments":{"confirmed":{"version":1,"quantity":900,"is_canceled":false},`
+  + `"unanswered":[],"was_accepted":[true]},`
+  + `"inbox":{"taken":[{"progress":200},{"accepted":1}],"held":[]},`
+  + `"tally":{"amounts":[[1,200]],"done":200}}`
+
+test "an order that was saved before there were allowances has none" {
+  var order = json.decode<Order>(older)
+  expect order.allowance() == 0
+  expect order.receive(Report { number: 3, news: :progress(705) }) == [:overrun(5)]
+}
+
 test "an order that was saved before there were cuts reads with no shortfall, and can be cut" {
-  text = `{"amendments":{"confirmed":{"version":1,"quantity":900,"is_canceled":false},`
-    + `"unanswered":[],"was_accepted":[true]},`
-    + `"inbox":{"taken":[{"progress":200},{"accepted":1}],"held":[]},`
-    + `"tally":{"amounts":[[1,200]],"done":200}}`
-  var order = json.decode<Order>(text)
-  expect json.encode(order) == text
+  var order = json.decode<Order>(older)
+  expect json.encode(order) == older
   expect order.confirmed() == Confirmed { version: 1, quantity: 900 }
   expect order.figures()
     == Figures { done: 200, remaining: 700, possible: 700, maximum: 900, shortfall: 0 }
@@ -197,6 +204,27 @@ test "a saved order that disagrees with its reports about a cut or a stop is ref
   expect json.decode<Order>(cut_and_stopped.replace(good, bad)) fails json.Error { .. }
 }
 
+// Later versions have to go on reading this form too.
+const with_allowance = `{"amendments":`
+  + `{"confirmed":{"version":0,"quantity":1000,"is_canceled":false},`
+  + `"unanswered":[],"was_accepted":[],"allowance":20},`
+  + `"inbox":{"taken":[],"held":[]},"tally":{"amounts":[],"done":0}}`
+
+test "a saved order keeps its allowance, and leaves out one of 0" {
+  expect json.encode(Order.new(1000, allowance: 20)) == with_allowance
+  expect json.decode<Order>(with_allowance).allowance() == 20
+
+  without = with_allowance.replace(`,"allowance":20`, "")
+  expect json.encode(each(Order.new(1000), Order.new(1000, allowance: 0))) == without
+  expect json.decode<Order>(without).allowance() == 0
+}
+
+test "a saved order whose allowance isn't a quantity is refused" {
+  bad = each("-1", "2.5", "null", "9223372036854775808")
+  text = with_allowance.replace(`"allowance":20`, `"allowance":` + bad)
+  expect json.decode<Order>(text) fails json.Error { .. }
+}
+
 type Few = Int where 1 <= it <= 3
 
 type Step =
@@ -214,7 +242,7 @@ test "an order reads back as it was saved, whatever the performer has said" (
   steps: List<(Step, Bool)>,
   can_stop: Bool,
 ) {
-  var order = Order.new(2)
+  var order = Order.new(2, allowance: each(0, 1))
   for (step, is_early) in steps {
     if step is :stop and not can_stop { continue }
     run(edit order, step, is_early)
@@ -223,7 +251,7 @@ test "an order reads back as it was saved, whatever the performer has said" (
 }
 
 test "a saved order that has lost a field is refused" (steps: List<(Step, Bool)>, can_stop: Bool) {
-  var order = Order.new(2)
+  var order = Order.new(2, allowance: each(0, 1))
   for (step, is_early) in steps {
     if can_stop or step is not :stop { run(edit order, step, is_early) }
   }
@@ -232,9 +260,9 @@ test "a saved order that has lost a field is refused" (steps: List<(Step, Bool)>
   for at in 0..text.size {
     if not text[at..].starts_with(`":`) { continue }
 
-    // Undamaged saves leave these two out, so no reader could miss them.
+    // Undamaged saves leave these three out, so no reader could miss them.
     (_, name) = text[..at].cut_last('"')
-    if name == "unsent" or name == "premature" { continue }
+    if name == "unsent" or name == "premature" or name == "allowance" { continue }
 
     // A reader skips a field whose name it doesn't know.
     expect json.decode<Order>("{text[..at]}_lost{text[at..]}") fails json.Error { .. }
