@@ -34,7 +34,7 @@ pub data Figures {
   done: Quantity,
   // What's left of the order as it's confirmed.
   remaining: Quantity,
-  // The most that could still be done, however the changes that are under way turn out.
+  // The most that could still be done, overs included, however the changes under way turn out.
   possible: Quantity,
   // The most that could be done in all, which is `done + possible`.
   maximum: Quantity,
@@ -567,7 +567,7 @@ fn apply(
   claim amendments.maximum(tally.done) - before.maximum(old tally.done)
     <= overrun_in(events) - overrun_in(old events)
 
-  allowed = amendments.expected(tally.done)
+  allowed = amendments.allowed(tally.done)
   match report.news {
     :progress(amount) => tally.count(report.number, amount)
     :correction(number, amount) => tally.correct(number, amount)

@@ -112,6 +112,16 @@ pub fn Amendments.expected(self, done: Quantity) -> Quantity {
   if @has_ended() { done } else { max(@confirmed.quantity, done) }
 }
 
+// The most that can be done without an overrun.
+pub fn Amendments.allowed(self, done: Quantity) -> Quantity {
+  if @has_ended() { done } else { max(@with_overs(@confirmed.quantity), done) }
+}
+
+// The work done can't pass the largest Int, so a larger sum would allow no more than that does.
+fn Amendments.with_overs(self, quantity: Quantity) -> Quantity {
+  quantity.saturating_add(@allowance)
+}
+
 // The quantity that was placed, or the last resize that was accepted.
 pub fn Amendments.agreed_total(self) -> Quantity { @agreed else @confirmed.quantity }
 
@@ -120,22 +130,25 @@ pub fn Amendments.shortfall(self, done: Quantity) -> Quantity {
   if @confirmed.is_canceled { 0 } else { max(@agreed_total() - @expected(done), 0) }
 }
 
-// The largest total that the order could come to. The unsent change counts too, since it goes out
-// without the caller doing anything more.
+// The largest total that the order could come to, with its overs. The unsent change counts too,
+// since it goes out without the caller doing anything more.
 pub fn Amendments.maximum(self, done: Quantity) -> Quantity {
-  most = @maximum_as_sent(done)
-  if @unsent is some(:resize(total)) { max(most, total) } else { most }
+  if @has_ended() { return done }
+  var largest = @largest_as_sent()
+  if @unsent is some(:resize(total)) { largest = max(largest, total) }
+  max(@with_overs(largest), done)
 }
 
-// Any request may be accepted or refused, and the performer may finish a version before it reads
-// the next request. So an unanswered shrink or cancellation lowers nothing.
-fn Amendments.maximum_as_sent(self, done: Quantity) -> Quantity {
-  var most = @expected(done)
+// The largest quantity that the performer could work to. Any request may be accepted or refused,
+// and it may finish a version before it reads the next request. So an unanswered shrink or
+// cancellation lowers nothing.
+fn Amendments.largest_as_sent(self) -> Quantity {
+  var largest = @confirmed.quantity
   for request in @unanswered {
-    if request.change is :resize(total) { most = max(most, total) }
+    if request.change is :resize(total) { largest = max(largest, total) }
   }
 
-  most
+  largest
 }
 
 pub fn Amendments.requests_made(self) -> Size { @was_accepted.size }
@@ -207,7 +220,7 @@ fn Amendments.outcome_without_sending(
 fn Amendments.is_too_late(self, change: Change, done: Quantity) -> Bool {
   match change {
     :resize(total) => total < done
-    :cancel => @maximum_as_sent(done) == done
+    :cancel => @largest_as_sent() <= done
   }
 }
 
@@ -348,6 +361,7 @@ pub spec fn Amendments.books(self, events: [Event]) -> Books {
     is_second_try: @is_second_try,
     was_accepted: @was_accepted,
     agreed: @agreed,
+    allowance: @allowance,
     events,
   }
 }

@@ -7,7 +7,7 @@ pub type Event =
   | send(Request)
   // Each change that's asked for ends just once.
   | ended(Change, Outcome)
-  // The work done rose by this much more than remained of the confirmed order. It's still counted.
+  // The work done rose by this much beyond the confirmed order and its overs. It's still counted.
   | overrun(Quantity)
   // Later reports are waiting for this one, so ask the performer to send it again.
   | missing(ReportNumber)

@@ -14,6 +14,7 @@ pub spec data Books {
   is_second_try: Bool,
   was_accepted: List<Bool>,
   agreed: Quantity?,
+  allowance: Quantity,
   events: List<Event>,
 }
 
@@ -57,7 +58,8 @@ pub spec fn Books.after_report(self, report: Report, earlier: [News], is_prematu
   }
 }
 
-// An overrun is the rise in the work done beyond what remained of the confirmed order.
+// An overrun is the rise in the work done beyond the confirmed quantity and the allowance. Once the
+// order is over, it's any rise.
 spec fn Books.after_work(
   self,
   report: Report,
@@ -67,8 +69,8 @@ spec fn Books.after_work(
 ) -> Books {
   sequence = earlier + [report.news]
   before = work_in(earlier)
-  remaining = if @is_over() { 0 } else { max(@confirmed.quantity - before, 0) }
-  excess = work_in(sequence) - before - remaining
+  room = if @is_over() { 0 } else { max(@confirmed.quantity + @allowance - before, 0) }
+  excess = work_in(sequence) - before - room
   match amounts_in(sequence).get(of - 1) {
     some(some(counted)) if counted != amount => @telling(:unusable(report, :too_large))
     some(some(_)) => if excess > 0 { @telling(:overrun(excess)) } else { self }
