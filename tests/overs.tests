@@ -1,7 +1,7 @@
 // The performer may make a few more than the order is for.
 
-import amend { Figures, Order, Quantity }
-import ./helpers { Story }
+import amend { Event, Figures, Order, Quantity }
+import ./helpers { Story, hear }
 
 // Each test that starts here runs twice, once with a save after each step.
 fn placed(quantity: Quantity, allowance: Quantity) -> Story {
@@ -117,4 +117,50 @@ test "any allowance goes with any quantity, however large" {
   expect story.receive(1, :progress(largest)) == []
   expect story.order.figures()
     == Figures { done: largest, remaining: 0, possible: 0, maximum: largest }
+}
+
+type Few = Int where 1 <= it <= 5
+
+type Step =
+  | resize(Few)
+  | cancel
+  | progress(Few)
+  | correct(Few, Few)
+  | accept(Few)
+  | refuse(Few)
+  | cut(Few)
+  | stop
+
+// Returns the step's events, apart from any overrun.
+fn run(edit order: Order, step: Step) -> List<Event> {
+  events = match step {
+    :resize(total) => order.ask(:resize(total))
+    :cancel => order.ask(:cancel)
+    :progress(amount) => hear(edit order, :progress(amount))
+    :correct(of, amount) => hear(edit order, :correction(of, amount))
+    :accept(id) => hear(edit order, :accepted(id))
+    :refuse(id) => hear(edit order, :refused(id, "no"))
+    :cut(total) => hear(edit order, :cut(total, "no paper"))
+    :stop => hear(edit order, :stopped("no ink"))
+  }
+
+  events.filter(event => event is not :overrun(_))
+}
+
+// Little can happen after a stop, so `can_stop` keeps it out of half the runs.
+test "an allowance changes nothing but the overruns and the maximum" (
+  allowance: Quantity,
+  steps: List<Step>,
+  can_stop: Bool,
+) {
+  var plain = Order.new(4), order = Order.new(4, allowance)
+  for step in steps {
+    if step is :stop and not can_stop { continue }
+    expect run(edit order, step) == run(edit plain, step)
+    expect order.confirmed() == plain.confirmed() and order.unsent() == plain.unsent()
+
+    figures = plain.figures()
+    expect Figures { ..order.figures(), possible: figures.possible, maximum: figures.maximum }
+      == figures
+  }
 }

@@ -25,6 +25,7 @@ type Trouble = nothing | cuts | cuts_and_stops
 type Performer {
   trouble: Trouble,
   quantity: Int,
+  allowance: Int,
   // How much it has cut since it last agreed to a quantity.
   cut_by: Int = 0,
   version: Int = 0,
@@ -48,6 +49,11 @@ fn Performer.left(self) -> Int {
   if @is_open() { max(@quantity - @done(), 0) } else { 0 }
 }
 
+// What's left, and any overs that it may still make.
+fn Performer.room(self) -> Int {
+  if @is_open() { max(@quantity + @allowance - @done(), 0) } else { 0 }
+}
+
 fn Performer.short(self) -> Int {
   if @is_canceled { 0 } else { max(@quantity + @cut_by - @done() - @left(), 0) }
 }
@@ -65,14 +71,14 @@ fn Performer.report(edit self, news: News) {
 }
 
 fn Performer.work(edit self, wanted: Int) {
-  amount = min(wanted, @left())
+  amount = min(wanted, @room())
   @batches.push(Batch { report: @reports.size + 1, amount })
   @report(:progress(amount))
 }
 
 fn Performer.recount(edit self, pick: Int, wanted: Int) {
   at = from_end(@batches.size, pick) else return
-  amount = min(wanted, @batches[at].amount + @left())
+  amount = min(wanted, @batches[at].amount + @room())
   @batches[at].amount = amount
   @report(:correction(@batches[at].report, amount))
 }
@@ -140,13 +146,15 @@ type Race {
   is_told_of_stop: Bool = false,
 }
 
+// Each race is run with an allowance and without one.
 fn Race.new(quantity: Int, trouble: Trouble) -> Race {
-  var performer = Performer { trouble, quantity }
+  allowance = each(0, 2)
+  var performer = Performer { trouble, quantity, allowance }
   performer.work(0)
   var race = Race {
-    order: Order.new(quantity),
+    order: Order.new(quantity, allowance),
     performer,
-    promised: quantity,
+    promised: quantity + allowance,
     told_quantity: quantity,
   }
 
@@ -157,7 +165,7 @@ fn Race.new(quantity: Int, trouble: Trouble) -> Race {
 fn Race.run(edit self, step: Step) {
   match step {
     :resize(total) => {
-      @promised = max(@promised, total)
+      @promised = max(@promised, total + @performer.allowance)
       @ask(:resize(total))
     }
     :cancel => @ask(:cancel)
@@ -241,7 +249,7 @@ fn Race.check_figures(edit self) {
 
   expect figures.maximum <= @promised
   @promised = figures.maximum
-  expect @performer.done() + @performer.left() <= @promised
+  expect @performer.done() + @performer.room() <= @promised
 }
 
 // Mends the links, and lets everything through.
@@ -258,6 +266,13 @@ fn most_by_search(order: Order) -> Int {
   figures = order.figures()
   var options = List<News>(), most = figures.done
   if figures.remaining > 0 { options.push(:progress(figures.remaining)) }
+
+  confirmed = order.confirmed()
+  room = confirmed.quantity + order.allowance() - figures.done
+  if room > figures.remaining and not confirmed.is_canceled and not confirmed.is_stopped {
+    options.push(:progress(room))
+  }
+
   for request in order.unanswered() {
     options.push(:accepted(request.id))
     options.push(:refused(request.id, "no"))
@@ -282,7 +297,7 @@ test "the figures match the performer's, and every change ends once" (
   race.settle(is_willing)
   expect race.open.is_empty() and race.order.unsent() is none
   expect race.order.figures().done == race.performer.done()
-  expect race.order.figures().possible == race.performer.left()
+  expect race.order.figures().possible == race.performer.room()
 }
 
 test "some outcome reaches the maximum, and none passes it" (quantity: Small, steps: List<Step>) {
