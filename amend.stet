@@ -4,7 +4,7 @@ pub module
 
 must not panic
 
-part proofs/between_reports, proofs/cuts_and_stops, proofs/insisting, proofs/two_tries
+part proofs/between_reports, proofs/cuts_and_stops, proofs/insisting, proofs/overs, proofs/two_tries
 
 import json { Json }
 import ./core/amendments { Amendments }
@@ -65,7 +65,9 @@ pub type Order { amendments: Amendments, inbox: Inbox, tally: Tally }
       not @amendments.unanswered.is_empty() and (total >= @tally.done or @inbox.has_gap())
     some(:cancel) => not @amendments.unanswered.is_empty()
       and (@amendments.is_canceling() or @amendments.is_second_try)
-      and (@amendments.maximum(@tally.done) > @tally.done or @inbox.has_gap())
+      and (not promises.is_all_done(
+        @amendments.confirmed, @amendments.unanswered, none, @tally.done,
+      ) or @inbox.has_gap())
     none => true
   }
 
@@ -141,15 +143,21 @@ pub fn Order.figures(self) -> Figures {
     result.possible == 0 and @unanswered().is_empty() and @unsent() is none
   }
 
-  // The maximum covers every total that's been asked for, and is no higher than it has to be.
+  // The maximum covers the order and every total that's been asked for, each with its overs.
+  claim if not @has_ended() { @with_overs(@confirmed().quantity) <= result.maximum }
   claim every request in @unanswered() {
-    if request.change is :resize(total) { total <= result.maximum }
+    if request.change is :resize(total) { @with_overs(total) <= result.maximum }
   }
 
-  claim if @unsent() is some(:resize(total)) { total <= result.maximum }
-  claim result.possible == result.remaining
-    or @unsent() == :resize(result.maximum)
-    or any request in @unanswered() { request.change == :resize(result.maximum) }
+  claim if @unsent() is some(:resize(total)) { @with_overs(total) <= result.maximum }
+
+  // It's no higher than it has to be.
+  claim result.possible == 0
+    or (not @has_ended() and @with_overs(@confirmed().quantity) == result.maximum)
+    or (@unsent() is some(:resize(total)) and @with_overs(total) == result.maximum)
+    or any request in @unanswered() {
+      request.change is :resize(total) and @with_overs(total) == result.maximum
+    }
 
   done = @tally.done
   maximum = @amendments.maximum(done)
@@ -192,8 +200,10 @@ pub fn Order.ask(edit self, change: Change) -> List<Event> {
   // Asking changes nothing that's confirmed or done.
   claim @confirmed() == (old self).confirmed() and @agreed_total() == (old self).agreed_total()
   claim identical(@tally, old @tally) and identical(@inbox, old @inbox)
+  claim @allowance() == (old self).allowance()
 
-  claim @figures().maximum <= (old self).figures().maximum or change == :resize(@figures().maximum)
+  claim @figures().maximum <= (old self).figures().maximum
+    or (change is :resize(total) and @with_overs(total) == @figures().maximum)
 
   claim every id: RequestId {
     if (old self).is_unsettled(id) { @is_unsettled(id) }
@@ -224,7 +234,7 @@ pub fn Order.ask(edit self, change: Change) -> List<Event> {
   claim if result.has(:ended(change, :too_late)) {
     match change {
       :resize(total) => total < @figures().done or @has_ended()
-      :cancel => @figures().possible == 0
+      :cancel => @is_all_done()
     }
   }
 
@@ -298,6 +308,13 @@ pub fn Order.receive(edit self, report: Report) -> List<Event> fails Conflict {
     @figures().maximum <= (old self).figures().maximum + overrun_in(result)
   }
 
+  // Work within the allowance is never called an overrun, and any rise beyond it always is.
+  claim @allowance() == (old self).allowance()
+  claim if succeeds and promises.is_one_run(@inbox.taken[counted..]) {
+    overrun_in(result)
+      == promises.rise_beyond(start.confirmed, @allowance(), old @tally.done, @figures().done)
+  }
+
   // What's agreed changes only by an acceptance, and the caller is told the truth about it.
   spec before = (old self).as_agreed()
   claim promises.is_agreed(before, @as_agreed(), start.unanswered, @inbox.taken[counted..])
@@ -354,7 +371,7 @@ pub fn Order.receive(edit self, report: Report) -> List<Event> fails Conflict {
       and (@amendments.is_canceling()
         or @unsent() == :cancel
         or @has_ended()
-        or (@figures().possible == 0 and @inbox.held.is_empty()))
+        or (@is_all_done() and @inbox.held.is_empty()))
   }
 
   // A report sets off only the newest change that's under way, on the version that's confirmed.
@@ -387,6 +404,7 @@ pub fn Order.receive(edit self, report: Report) -> List<Event> fails Conflict {
   proof insistence_lasts(old @amendments, @inbox.taken, counted, @inbox.premature)
   proof reports_add_no_tries(old @amendments, @inbox.taken, counted, @inbox.premature)
   proof cuts_and_stops_last(old @amendments, @inbox.taken, counted, @inbox.premature)
+  proof overruns_add_up(old @amendments, @inbox.taken, counted, @inbox.premature)
 
   // This saves a long search for the proof of the maximum.
   proof rest_adds_no_overrun(
@@ -561,9 +579,10 @@ fn apply(
   claim events.starts_with(old events)
   claim every event in events[(old events.size)..] { event is not :send(_) }
 
-  // An overrun is just the work beyond what was confirmed, and nothing else raises the maximum.
-  claim overrun_in(events)
-    == overrun_in(old events) + max(tally.done - before.expected(old tally.done), 0)
+  // An overrun is just the work beyond the order and its overs, and nothing else raises the
+  // maximum.
+  claim overrun_in(events) - overrun_in(old events)
+    == promises.rise_beyond(before.confirmed, before.allowance, old tally.done, tally.done)
   claim amendments.maximum(tally.done) - before.maximum(old tally.done)
     <= overrun_in(events) - overrun_in(old events)
 
@@ -592,6 +611,7 @@ spec fn Order.books(self, events: [Event]) -> Books {
     confirmed: @confirmed(),
     unanswered: @unanswered(),
     unsent: @unsent(),
+    allowance: @allowance(),
   }
 }
 
@@ -601,6 +621,15 @@ spec fn Order.as_agreed(self) -> Confirmed { promises.as_agreed(@confirmed(), @a
 pub spec fn Order.agreed_total(self) -> Int { @as_agreed().quantity }
 
 pub spec fn Order.has_ended(self) -> Bool { @confirmed().is_canceled or @confirmed().is_stopped }
+
+// The most work that a quantity allows. The work done never passes the largest Int.
+pub spec fn Order.with_overs(self, quantity: Int) -> Int {
+  min(quantity + @allowance(), Int.max_value())
+}
+
+pub spec fn Order.is_all_done(self) -> Bool {
+  promises.is_all_done(@confirmed(), @unanswered(), @unsent(), @figures().done)
+}
 
 pub spec fn Order.requests_made(self) -> Int { @books([]).was_accepted.size }
 

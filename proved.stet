@@ -6,11 +6,12 @@ import ./core/promises { answers, cancellations_in, sends_nothing }
 pub type Input = ask(Change) | receive(Report)
 
 // Whatever happens next, the work stays within the maximum that was stated at the start, plus the
-// overruns that are announced, as long as the customer doesn't ask for more than that maximum.
+// overruns that are announced, as long as the customer asks for no total that would pass that
+// maximum with its overs.
 pub fn stays_within_maximum(edit order: Order, inputs: [Input]) -> List<Event> {
   spec stated = (old order).figures().maximum
   proved require every input in inputs {
-    if input is :ask(:resize(total)) { total <= stated }
+    if input is :ask(:resize(total)) { order.with_overs(total) <= stated }
   }
 
   claim order.figures().done <= stated + overrun_in(result)
@@ -18,6 +19,7 @@ pub fn stays_within_maximum(edit order: Order, inputs: [Input]) -> List<Event> {
   var events = List<Event>()
   for input in inputs {
     invariant order.figures().maximum <= stated + overrun_in(events)
+    invariant order.allowance() == (old order).allowance()
 
     match input {
       :ask(change) => events.append(order.ask(change))

@@ -143,6 +143,14 @@ pub fn Amendments.maximum(self, done: Quantity) -> Quantity {
 // and it may finish a version before it reads the next request. So an unanswered shrink or
 // cancellation lowers nothing.
 fn Amendments.largest_as_sent(self) -> Quantity {
+  claim result >= @confirmed.quantity
+  claim every request in @unanswered {
+    if request.change is :resize(total) { result >= total }
+  }
+
+  claim result == @confirmed.quantity
+    or @unanswered.any(request => request.change == :resize(result))
+
   var largest = @confirmed.quantity
   for request in @unanswered {
     if request.change is :resize(total) { largest = max(largest, total) }

@@ -100,6 +100,24 @@ pub spec fn is_right_about_lateness(now: Confirmed, done: Int, events: [Event]) 
   }
 }
 
+// Nothing but overs could still be done, however the changes that are under way turn out.
+pub spec fn is_all_done(now: Confirmed, unanswered: [Request], unsent: Change?, done: Int) -> Bool {
+  (now.is_canceled or now.is_stopped or now.quantity <= done)
+    and not unanswered.any(request => request.change is :resize(total) and total > done)
+    and not (unsent is some(:resize(total)) and total > done)
+}
+
+// How much of a rise in the work done lies beyond the order and its overs.
+pub spec fn rise_beyond(order: Confirmed, allowance: Int, before: Int, after: Int) -> Int {
+  limit = if order.is_canceled or order.is_stopped { 0 } else { order.quantity + allowance }
+  max(after - max(before, limit), 0)
+}
+
+// Between these reports, the order can't change and no work can be taken back.
+pub spec fn is_one_run(reports: [News]) -> Bool {
+  reports.size <= 1 or reports.all(news => news is :progress(_))
+}
+
 // A resize is unanswered, and the newest change is the only cancellation that's under way.
 pub spec fn is_canceling_behind_resize(unanswered: [Request], unsent: Change?) -> Bool {
   match unanswered {
