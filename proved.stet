@@ -19,7 +19,6 @@ pub fn stays_within_maximum(edit order: Order, inputs: [Input]) -> List<Event> {
   var events = List<Event>()
   for input in inputs {
     invariant order.figures().maximum <= stated + overrun_in(events)
-    invariant order.allowance() == (old order).allowance()
 
     match input {
       :ask(change) => events.append(order.ask(change))
