@@ -33,9 +33,6 @@ None.
 - While the order is open, the maximum and what's possible include the allowance, on top of each
   quantity that the order could end up with. Overs bring no event, so rule 2 would fail otherwise.
   For that rule, a resize asks for its total plus the allowance.
-- The maximum stops at the largest Int, as the work done does.
-- A cancellation can be too late while overs are still possible.
-- A save that has lost its allowance looks just like an older one, and reads with an allowance of 0.
 - A refusal that ends a request is reported as too late, whatever reason it gives, if the work had
   overtaken the request by then.
 - If a newer change is waiting when a cancellation's refusal has its turn, the cancellation ends

@@ -43,11 +43,12 @@ fn main() {
 ## Calls
 | Call | What it does |
 |-|-|
-| `Order.new(quantity)` | Starts to track an order that the performer has agreed to. |
+| `Order.new(quantity, allowance)` | Starts to track an order that the performer has agreed to. The allowance for overs is 0 if you leave it out. |
 | `ask(change)` | Asks for `:resize(total)` or `:cancel`, and returns events. The total includes the work that's done. |
 | `receive(report)` | Takes in a report, and returns events. It fails with `Conflict`, and changes nothing, if a different report had the same number. |
-| `figures()` | `done`, what's `remaining` of the confirmed order, what's still `possible` however your changes turn out, the `maximum`, which is `done + possible`, and the `shortfall` that a cut or a stop has left. |
+| `figures()` | `done`, what's `remaining` of the confirmed order, what's still `possible` however your changes turn out, overs included, the `maximum`, which is `done + possible`, and the `shortfall` that a cut or a stop has left. |
 | `confirmed()` | The version that the performer last accepted, the quantity after any cut, and whether you canceled the order (`is_canceled`) or the performer stopped it (`is_stopped`). It's never both. |
+| `allowance()` | The allowance that the order was placed with. |
 | `unanswered()` | The requests to send again after a timeout or a restart. |
 | `unsent()` | The change that's waiting for an earlier one to be answered. |
 | `next_report()` | The first report that hasn't arrived. The figures cover all those before it. |
@@ -76,6 +77,36 @@ Each change ends in one of these ways:
 | `:too_late` | The work had passed the new total, nothing was left to cancel, or the order was canceled or stopped. **A late shrink doesn't stop the order**, so cancel if you want that. |
 | `:replaced` | A newer change took its place before it was sent, or before its second try. |
 | `:unneeded` | The order was already that way. |
+
+## Overs
+A press can't stop on an exact copy, so you may have agreed to a few extra, called overs. Give that
+allowance when you place the order. It can be any quantity, and it never changes.
+
+```stet
+import local/amend { Order, Report }
+
+fn main() {
+  var order = Order.new(1000, allowance: 20)
+  Console.print("at most {order.figures().maximum}")  // at most 1020
+
+  within_allowance = order.receive(Report { number: 1, news: :progress(1012) })
+  Console.print("{within_allowance.size} events")  // 0 events
+
+  beyond = order.receive(Report { number: 2, news: :progress(13) })
+  Console.print("{beyond[0]}")  // overran by 5
+}
+```
+
+- While the order is open, only a rise in the work done beyond the confirmed quantity plus the
+  allowance is an `:overrun`. After an accepted resize or a cut, that's counted from the new
+  quantity. Once the order is canceled or stopped, any rise is an overrun.
+- **The `maximum` and what's `possible` include the overs** while the order is open, up to the
+  largest Int. To see whether the order is finished, go by `remaining`.
+- Overs count as `done`, but they're never owed, so the allowance adds nothing to `remaining` or the
+  `shortfall`.
+- Your changes are judged without the allowance. A cancellation is too late once the quantity is
+  done, even if overs may still come, and `:overshot` is counted from the new total.
+- Requests don't mention the allowance, so agree on it with the performer beforehand.
 
 ## Cuts and stops
 The performer can lower or end an order by itself. Neither changes the version, and once the order
@@ -122,8 +153,9 @@ unanswered, the shortfall is 400, but as many as 900 may still come.
 - To end the order by itself, report `:stopped(reason)`, which is `{"stopped":"press broke"}`.
   Report the last progress first. From then on, refuse every request that it hasn't answered,
   including any that arrive later. Neither a cut nor a stop can be corrected.
-- Stay within the confirmed order, and treat a cancellation or a stop as final. Anything more, even
-  by a correction, is counted and raises the maximum, and you get an `:overrun` event.
+- Stay within the confirmed order and its allowance, and treat a cancellation or a stop as final.
+  Anything more, even by a correction, is counted and raises the maximum, and you get an `:overrun`
+  event.
 
 ## What's proved
 These hold for every order, including one that was read from JSON, and for any reports, even from a
@@ -139,8 +171,9 @@ performer that breaks the rules above.
 - A stop ends any order that's still open when it has its turn. From then on, whatever follows,
   nothing is sent, nothing remains, and each change that you ask for is too late.
 - Whatever reports follow, the work done stays within a maximum that you were given, plus any
-  overruns that are announced, unless you ask for more than that maximum. An overrun is exactly the
-  rise in the work done beyond what remained of the confirmed order.
+  overruns that are announced, unless you ask for a total that would pass it with the allowance.
+- On an open order, an overrun is exactly the rise in the work done beyond the confirmed quantity
+  plus the allowance. On a canceled or stopped one, it's any rise. No call changes the allowance.
 - A repeated report changes nothing. `done` is the sum of the progress reports up to the first
   that's missing, each at its last corrected amount, in whatever order they arrived. An amount that
   would take the sum past the largest Int is passed over.
@@ -152,7 +185,7 @@ performer that breaks the rules above.
   missing.
 - A cancellation that's refused while a resize is unanswered doesn't end as refused, unless a newer
   change is waiting. It's kept until the resize is answered and then sent again, unless you replace
-  it, the performer stops, or nothing could remain and no report is known to be missing.
+  it, the performer stops, or nothing but overs could follow and no report is known to be missing.
 - Once you cancel, at most two cancellations are sent before you cancel again.
 - Every change is either still under way or has been reported as ended just once. It gets the outcome
   in the table above. core/rulebook.stet has the exact rules, and `ask` and `receive` return just the
@@ -171,7 +204,7 @@ true, or that you pass on the requests and save the order. A mistaken answer tha
 request was made looks just like a real one. A saved order has no record of its first quantity or of
 what its answered requests asked for, so reading can't notice an edit that still adds up, such as a
 different quantity or agreed total, `is_canceled` set to false, or an unsent change that's been
-taken out.
+taken out. Nor can it notice an allowance that's been changed, or lost, which reads as 0.
 
 ## What's checked at run time
 - A `Quantity`, a report number or a request id from outside has to be in range.
@@ -184,12 +217,16 @@ taken out.
 ## What's only tested
 - That some outcome really reaches the maximum, against a search of all the outcomes.
 - That the figures match a simulated performer's own, over links that lose, repeat and reorder
-  messages, with and without cuts and stops, and that every change ends once the links recover.
+  messages, with and without cuts, stops and overs, and that every change ends once the links
+  recover.
+- That an order with an allowance has the same events and figures as one without, apart from its
+  overruns, its maximum and what's possible.
 - That the JSON text of an order or a message reads back as it was written, and keeps its form.
-- That a saved order that has lost a field is refused. The exceptions are `unsent` and `premature`,
-  which undamaged saves can lack too.
-- That a save from before there were cuts and stops still reads, with a shortfall of 0.
-- That another project can add the package, and that the example above prints what it says
+- That a saved order that has lost a field is refused. The exceptions are `unsent`, `premature` and
+  `allowance`, which undamaged saves can lack too.
+- That a save from before there were cuts, stops or allowances still reads, with a shortfall and an
+  allowance of 0, and that an order with no allowance is saved as it was then.
+- That another project can add the package, and that the examples above print what they say
   (test/importing.sh). That also checks the words for each kind of event and report, and samples
   those for outcomes and flaws.
 - Speed: test/long_order.stet takes one order through 1.6 million reports, and saves and reads it

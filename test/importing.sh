@@ -17,11 +17,14 @@ prints() {
   diff -u - printed
 }
 
-# README.md's example says in a comment what each line of `main` prints.
-sed -n '/^```stet$/,/^```$/p' "$package/README.md" | grep -v '^```' > example.stet
-sed -n 's|.*)  // ||p' example.stet > promised
-test -s promised
-prints example.stet < promised
+# Each of README.md's examples says in comments what the lines of its `main` print.
+awk '/^```$/ { file = "" } file { print > file } /^```stet$/ { file = "example" (++n) ".stet" }' \
+  "$package/README.md"
+for example in example*.stet; do
+  sed -n 's|.*)  // ||p' "$example" > promised
+  test -s promised
+  prints "$example" < promised
+done
 
 # What else README.md says that a caller can do: print, compare, check a quantity and use JSON.
 cat > rest.stet <<'END'
@@ -49,6 +52,8 @@ fn main() {
     order.figures() == Figures { done: 30, remaining: 70, possible: 70, maximum: 100 },
     order.unsent() == :resize(80),
     order.next_report() == 2,
+    order.allowance() == 0,
+    json.decode<Order>(json.encode(Order.new(100, allowance: 5))).allowance() == 5,
   ]
 
   Console.print("{checks.count(is_right => not is_right)} wrong")
