@@ -161,50 +161,62 @@ unanswered, the shortfall is 400, but as many as 900 may still come.
 These hold for every order, including one that was read from JSON, and for any reports, even from a
 performer that breaks the rules above.
 
-- The confirmed order changes only by a cut, by a stop, or when a report accepts an unanswered
-  request. An acceptance always changes it, to just what that request asked for, and nothing else
-  changes the version or the agreed total. You're told of each change. An answer that arrived before
-  its request was made doesn't count, and the request goes on waiting for its own.
+**The order**
+- The confirmed order changes only by a cut, a stop or an acceptance, and you're told each time.
+- When an unanswered request is accepted, the order becomes just what it asked for. Nothing else
+  changes the version or the agreed total.
+- An answer that arrived before its request was made doesn't count. The request waits for its own.
 - A cut or a stop never raises the order or its maximum, and never changes the work done.
-- Unless your cancellation was accepted, `done`, `remaining` and `shortfall` add up to the agreed
-  total, or to `done` if that's more. Once it's accepted, the shortfall is 0.
-- A stop ends any order that's still open when it has its turn. From then on, whatever follows,
+- A stop ends any order that's still open, once the reports before it have arrived. From then on,
   nothing is sent, nothing remains, and each change that you ask for is too late.
-- Whatever reports follow, the work done stays within a maximum that you were given, plus any
-  overruns that are announced, unless you ask for a total that would pass it with the allowance.
+
+**The figures**
+- `done` is the sum of the progress reports up to the first that's missing, each at its last
+  corrected amount, in whatever order they arrived. An amount that would take the sum past the
+  largest Int is passed over.
+- A repeated report changes nothing.
+- Only a correction lowers `done`. Asking for a change never does, and nor does an answer.
+- The work done never passes a maximum that you were given by more than the overruns that you're told
+  of afterward. That holds until you ask for a total that, with the allowance, is above that maximum.
 - On an open order, an overrun is exactly the rise in the work done beyond the confirmed quantity
   plus the allowance. On a canceled or stopped one, it's any rise. No call changes the allowance.
-- A repeated report changes nothing. `done` is the sum of the progress reports up to the first
-  that's missing, each at its last corrected amount, in whatever order they arrived. An amount that
-  would take the sum past the largest Int is passed over.
-- Only a correction lowers `done`. Asking for a change never does, and nor does an answer.
-- Each request gets the next id, and builds on the version that's confirmed when it's made. Only the
-  newest change that's under way is sent.
-- A cancellation that was sent on what's now an old version gets a second try if it's refused, unless
-  a newer change is waiting, the performer stops, or nothing remains and no report is known to be
-  missing.
-- A cancellation that's refused while a resize is unanswered doesn't end as refused, unless a newer
-  change is waiting. It's kept until the resize is answered and then sent again, unless you replace
-  it, the performer stops, or nothing but overs could follow and no report is known to be missing.
-- Once you cancel, at most two cancellations are sent before you cancel again.
-- Every change is either still under way or has been reported as ended just once. It gets the outcome
-  in the table above. core/rulebook.stet has the exact rules, and `ask` and `receive` return just the
-  events that it calls for, including `:missing` and `:unusable`.
-- A change is called too late only if the work had passed its total, nothing was left to cancel, or
-  the order was canceled or stopped. A correction may take that work back afterward, even in the
-  same call.
-- A refused request that the work had overtaken is called too late, unless it's due a second try.
-  So is an unsent change, as soon as the work overtakes it and no report is known to be missing.
-- A change stays unsent only while it's behind an unanswered request.
-- Recounting a saved order, and checking that its parts agree, refuses no real order.
-- No call panics on values of its parameters' types, and `ask` and `receive` always finish.
+- Unless your cancellation was accepted, `done`, `remaining` and `shortfall` add up to the agreed
+  total, or to `done` if that's more. Once it's accepted, the shortfall is 0.
 
-The proofs stop at what the order has been told. They can't show that the performer's reports are
-true, or that you pass on the requests and save the order. A mistaken answer that arrives after its
-request was made looks just like a real one. A saved order has no record of its first quantity or of
-what its answered requests asked for, so reading can't notice an edit that still adds up, such as a
-different quantity or agreed total, `is_canceled` set to false, or an unsent change that's been
-taken out. Nor can it notice an allowance that's been changed, or lost, which reads as 0.
+**Your changes**
+- Each request gets the next id, and builds on the version that's confirmed when it's made.
+- Only the newest change that's under way is sent. It waits only behind an unanswered request.
+- Every change is either still under way, or you've been told just once how it ended, with the
+  outcome in the table above.
+- A change is called too late only if the work had passed its total, nothing but overs was left to
+  cancel, or the order was canceled or stopped. So **work may go on after a cancellation is too
+  late**: overs can still come, and a correction can reopen the order, even in the same call.
+- If the work overtakes an unsent change, it's too late as soon as no report is known to be missing.
+- A request that's refused after the work overtook it ends as too late, unless it's due a second
+  try.
+- A cancellation gets a second try if it's refused while an earlier resize is unanswered, or after
+  that resize was accepted. The try goes out once the resize is answered. It's called off only if a
+  newer change is waiting at the refusal or is asked for after it, the performer stops, or the
+  cancellation becomes too late. **The second try can still be refused,** and that's final.
+- Once you cancel, at most two cancellations are sent before you cancel again.
+
+**The calls**
+- `ask` and `receive` return just the events that the exact rules in core/rulebook.stet call for,
+  including `:missing` and `:unusable`.
+- They always finish, and no call panics. But making a `Quantity`, a report number or a request id
+  from a number that's out of range does panic, so check one from outside first.
+- The checks on a saved order refuse none that this version could have saved. That its JSON text
+  reads back, and that older saves do, is only tested.
+
+**Where the proofs stop.** They can't show that the performer's reports are true, or that you pass on
+the requests and save the order. A mistaken answer that arrives after its request was made looks just
+like a real one. Nor can they show that a save is undamaged. The rules hold for the order as it was
+read, and reading can't notice an edit that still adds up, such as:
+
+- a different quantity, agreed total or allowance, or a lost allowance, which reads as 0
+- `is_canceled` set to false
+- an unsent change or an unanswered request that's been taken out
+- a lost `premature` field, which can let an answer count although it arrived before its request
 
 ## What's checked at run time
 - A `Quantity`, a report number or a request id from outside has to be in range.
