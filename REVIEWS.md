@@ -50,3 +50,64 @@ Each of these was seen, and follows the written rules, but could hurt a user. Th
    last save was 2.5 MB. The calls themselves took under a second.
 8. **A performer's reason is printed as it came.** A stop whose reason has a line break followed by
    `cancel: accepted` prints as two lines, and the second looks like an event of its own.
+
+## 2027-01-07, a second look at the same code (8aec3e6)
+**No bug was found.**
+
+### What was tried
+The review above checked the code against the written rules. This one looked at the performer's side,
+and at the program around the package. It all went through a caller in another project.
+
+- Every interleaving of up to three changes and four reports on an order of 2, with an allowance of 0
+  and of 1 (2 million states), and 7 million states with more changes or more reports. The performer
+  ignored `based_on`, refused at will, repeated its answers, corrected, cut and stopped. It could never
+  pass the maximum, was never blamed for an overrun or a flaw, and no change was lost or stuck.
+- JavaScript and WebAssembly builds, on 120,000 random steps with amounts around 2^53 and 2^63. Every
+  event, figure and save was the same as in the native build, byte for byte.
+- JSON as another program might write it: `30.0`, exponents, reordered, repeated and extra fields, two
+  kinds of news in one report, nulls, half a surrogate pair, and a report quoted inside a reason. Each
+  was read rightly or refused with a reason.
+- Speed with the order inside a Map, a record or a shared type, with 200,000 conflicts or premature
+  answers, with a reason of 40 MB, and in a development build. The time grew in step with the size.
+- Restarts at awkward moments, an out-of-date save, and storing each public type.
+
+### For the owner to decide
+Each of these was seen. None breaks a written rule where the caller and the performer do their part,
+but each could hurt a user. The worst is first, and the numbers go on from the list above.
+
+9. **An out-of-date save can show an order as canceled while it's still running.** On an order of
+   1000, ask for 5000 (request 1), and then go back to the save from before that, as a restored backup
+   or a second writer would. Cancel, which is request 1 again. The performer's `:accepted(1)`, which is
+   about the 5000, gives `cancel: accepted` and a maximum of 0. Taking in its first answer before you
+   cancel doesn't help: that's unusable, id 1 is still used again, and the performer has to answer a
+   repeated id the same way. Should README.md warn of this, or an answer name the change that it's for?
+10. **A crash just after a save loses that call's events.** On an order of 1000, cancel, and receive
+    report 1, which refuses that. Save, and restart before handling the events. Report 1 now brings
+    none, and no call says how the cancellation ended, though NOTES.md's rule 7 says that you're told.
+    Only requests can be had again. A caller can't save the events with the order except as text or
+    in a type of its own, since a `Json` or `Bytes` record with an `Event` in it doesn't compile.
+11. **A performer that's overrunning can't be told to stop.** On an order of 1000, report 1 is progress
+    of 1500. A cancellation, a resize to 1000 and a resize to 0 are all too late, and nothing is sent.
+    Report 2 is another 1500. This is like 3, but needs no allowance and has no bound. Should a
+    cancellation go out anyway after an overrun?
+12. **A gap can go quiet, and hide a stop.** On an order of 1000, report 2 is a stop and arrives first,
+    which brings one `:missing(1)`. If asking again fails, or the program restarts, nothing says so
+    again: a repeat of report 2 brings no event, 1000 remain, and no call tells this order from one
+    with no gap. A busy order has the opposite trouble: 10,000 reports behind a gap bring 10,000
+    `:missing(1)`, and README.md's example asks again for each.
+13. **A report that can't be read holds up the order.** `{"number":2,"news":{"progress":-5}}` is
+    refused as JSON, so it never becomes `:unusable`, and sending it again doesn't help. A stop
+    numbered 3 waits behind it. Passing in `:progress(0)` as report 2 frees the order, but README.md
+    doesn't say so.
+14. **A cut can't cap an increase that's on its way.** On an order of 1000, ask for 5000. Report 1
+    cuts to 2000, and report 2 accepts the 5000. The cut is unusable, 5000 remain and the shortfall is
+    0. NOTES.md says so, but the performer's list in README.md doesn't say to cut after accepting.
+15. **An `Order` can't go in a row of Stet's store, or in a `Bytes` record.** Neither compiles, though
+    README.md promises only JSON. A server has to keep the text, and decode and recount the whole
+    order for each report, which adds to 7.
+16. **Two outcomes can mislead.**
+    - On an order of 100, ask for 500 and cancel. Report 1 refuses the cancellation as "busy". Ask
+      for 200: the event reads `cancel: replaced before it was sent`, though it was sent and refused.
+    - On an order of 1000 with an allowance of 20, ask for 1010. Report 1 is progress of 1015, and
+      report 2 accepts. That's `:overshot(5)`, "5 too many", for an increase and for work within the
+      allowance. README.md's table gives that outcome only for a shrink.
