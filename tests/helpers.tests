@@ -1,4 +1,6 @@
-import amend { Change, Event, News, Order, Report, ReportNumber, Request, RequestId, Version }
+import amend {
+  Change, Event, News, Order, Quantity, Report, ReportNumber, Request, RequestId, Version,
+}
 import json
 
 // Gives the order its next report.
@@ -12,6 +14,11 @@ pub fn sent(id: RequestId, based_on: Version, change: Change) -> Event {
 
 // An order whose events are given as words. It can be saved and read back after each call.
 pub data Story { order: Order, is_restarted: Bool }
+
+// Each test that starts here runs twice, once with a save after each step.
+pub fn placed(quantity: Quantity, allowance: Quantity = 0) -> Story {
+  Story { order: Order.new(quantity, allowance), is_restarted: each(false, true) }
+}
 
 pub fn Story.ask(edit self, change: Change) -> List<Text> {
   events = @order.ask(change)

@@ -1,12 +1,7 @@
 // The performer may make a few more than the order is for.
 
 import amend { Event, Figures, Order, Quantity }
-import ./helpers { Story, hear }
-
-// Each test that starts here runs twice, once with a save after each step.
-fn placed(quantity: Quantity, allowance: Quantity) -> Story {
-  Story { order: Order.new(quantity, allowance), is_restarted: each(false, true) }
-}
+import ./helpers { hear, placed }
 
 test "overs count as done, and only the rise beyond the allowance is an overrun" {
   var story = placed(1000, allowance: 20)
