@@ -223,7 +223,7 @@ pub fn Order.ask(edit self, change: Change) -> List<Event> {
   spec before = (old self).figures()
   spec makes_sense = match change {
     :resize(total) => total >= before.done and total != (old self).confirmed().quantity
-    :cancel => before.remaining > 0
+    :cancel => not (old self).has_nothing_to_stop()
   }
 
   claim if makes_sense and (old self).unanswered().is_empty() and not @has_ended() {
@@ -234,7 +234,7 @@ pub fn Order.ask(edit self, change: Change) -> List<Event> {
   claim if result.has(:ended(change, :too_late)) {
     match change {
       :resize(total) => total < @figures().done or @has_ended()
-      :cancel => @is_all_done()
+      :cancel => @has_nothing_to_stop()
     }
   }
 
@@ -352,14 +352,17 @@ pub fn Order.receive(edit self, report: Report) -> List<Event> fails Conflict {
     promises.is_right_about_lateness(@confirmed(), @tally.done, result)
   }
 
-  // A cancellation that named an old version isn't given up while work could remain, unless a newer
-  // change is there to take its place.
+  // An unsent cancellation is kept or sent for as long as there's anything to stop.
+  claim if succeeds and start.unsent == :cancel {
+    @unsent() == :cancel or promises.cancellations_in(result) == 1 or @has_nothing_to_stop()
+  }
+
+  // One that named an old version isn't given up either, unless a newer change is there to take its
+  // place.
   claim if succeeds
       and start.unsent is none
       and start.unanswered.any(request => request.based_on < before.version) {
-    @amendments.is_canceling()
-      or @has_ended()
-      or (@figures().remaining == 0 and @inbox.held.is_empty())
+    @amendments.is_canceling() or @has_nothing_to_stop()
   }
 
   // Nor is one that's behind a resize, unless the performer refuses the resize first and then it.
@@ -368,10 +371,7 @@ pub fn Order.receive(edit self, report: Report) -> List<Event> fails Conflict {
       and is_insisting
       and not promises.refuses_in_order(start.unanswered, @inbox.taken[counted..]) {
     not promises.tells_of_refused_cancellation(result)
-      and (@amendments.is_canceling()
-        or @unsent() == :cancel
-        or @has_ended()
-        or (@is_all_done() and @inbox.held.is_empty()))
+      and (@amendments.is_canceling() or @unsent() == :cancel or @has_nothing_to_stop())
   }
 
   // A report sets off only the newest change that's under way, on the version that's confirmed.
@@ -627,8 +627,13 @@ pub spec fn Order.with_overs(self, quantity: Int) -> Int {
   min(quantity + @allowance(), Int.max_value())
 }
 
-pub spec fn Order.is_all_done(self) -> Bool {
-  promises.is_all_done(@confirmed(), @unanswered(), @unsent(), @figures().done)
+// The order has ended, or else all the reports show that no more work is allowed, and that the
+// performer hasn't gone beyond what is.
+pub spec fn Order.has_nothing_to_stop(self) -> Bool {
+  @has_ended()
+    or (@inbox.held.is_empty()
+      and @figures().possible == 0
+      and @figures().done <= @with_overs(@confirmed().quantity))
 }
 
 pub spec fn Order.requests_made(self) -> Int { @books([]).was_accepted.size }

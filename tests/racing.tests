@@ -328,7 +328,7 @@ test "a willing performer ends up with the last change, unless it was too late" 
   race.settle(is_willing: true)
   performer = race.performer
   if is_cancel {
-    expect performer.left() == 0
+    expect performer.room() == 0
   } else {
     // A cut that's still on its way can lower an order that looked right already.
     was_cut = performer.quantity < total <= performer.quantity + performer.cut_by
@@ -363,5 +363,5 @@ test "a cancellation stops a performer that takes one request at a time" (
   }
 
   race.settle(is_willing: true)
-  expect race.performer.left() == 0
+  expect race.performer.room() == 0
 }
