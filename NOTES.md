@@ -21,7 +21,8 @@ None.
 12. Once the performer has stopped, nothing is sent and nothing remains.
 13. On an open order, work within the allowance is never called an overrun, and any rise beyond it
     always is.
-14. An order with an allowance of 0 behaves just as orders did before there were allowances.
+14. On an open order, an unsent cancellation never ends as too late while more work is allowed, or
+    while the work is beyond what's allowed.
 
 ## Other rules
 - A report that's early changes no figure until those before it have arrived.
@@ -34,7 +35,8 @@ None.
   quantity that the order could end up with. Overs bring no event, so rule 2 would fail otherwise.
   For that rule, a resize asks for its total plus the allowance.
 - A refusal that ends a request is reported as too late, whatever reason it gives, if the work had
-  overtaken the request by then.
+  overtaken the request by then. For a cancellation, that means that the work had reached the
+  confirmed quantity and the total of any unanswered resize, without the allowance.
 - If a newer change is waiting when a cancellation's refusal has its turn, the cancellation ends
   there, even if that change then turns out to be too late. A newer change that has already ended
   by then doesn't stop the second try.
@@ -42,7 +44,7 @@ None.
   not by when they arrived. If the resize is refused first, the cancellation's refusal is final.
 - An accepted cancellation ends an unanswered resize as too late.
 - A resize or a second cancellation that's asked for during a cancellation waits for its answer,
-  unless the work overtakes it or the performer stops first.
+  unless it becomes too late or the performer stops first.
 - A report that makes no sense uses up its number and has no other effect. That covers an answer to
   no request, an answer that contradicts an earlier one, and a correction of anything but an earlier
   progress report.

@@ -67,6 +67,11 @@ wait for a resize. If it's refused while that resize is unanswered, or after tha
 gets a second try, whatever the reason given. Until the resize is answered it's the `unsent()`
 change, and can be replaced or become too late like any other. A refusal of the second try is final.
 
+On an open order, an unsent cancellation is too late only if there's nothing to stop: the work done
+is exactly the confirmed quantity plus the allowance, no increase is unanswered, and no report is
+known to be missing. So you can call off overs, and tell a performer that has overrun to stop. That
+includes work that a cut or a shrink has left above the quantity.
+
 Each change ends in one of these ways:
 
 | Outcome | Meaning |
@@ -74,7 +79,7 @@ Each change ends in one of these ways:
 | `:accepted` | The performer confirmed it. |
 | `:overshot(excess)` | The performer confirmed a shrink, but had already done this much more. |
 | `:refused(reason)` | The performer turned it down. |
-| `:too_late` | The work had passed the new total, nothing was left to cancel, or the order was canceled or stopped. **A late shrink doesn't stop the order**, so cancel if you want that. |
+| `:too_late` | The work had passed the new total, nothing was left to cancel, a cancellation was refused after the quantity was done, or the order was canceled or stopped. **A late shrink doesn't stop the order**, so cancel if you want that. |
 | `:replaced` | A newer change took its place before it was sent, or before its second try. |
 | `:unneeded` | The order was already that way. |
 
@@ -104,8 +109,9 @@ fn main() {
   largest Int. To see whether the order is finished, go by `remaining`.
 - Overs count as `done`, but they're never owed, so the allowance adds nothing to `remaining` or the
   `shortfall`.
-- Your changes are judged without the allowance. A cancellation is too late once the quantity is
-  done, even if overs may still come, and `:overshot` is counted from the new total.
+- A cancellation is sent while overs may still come. But if the performer refuses it after the
+  quantity is done, it ends as too late, whatever the reason given.
+- A resize is judged without the allowance, and `:overshot` is counted from the new total.
 - Requests don't mention the allowance, so agree on it with the performer beforehand.
 
 ## Cuts and stops
@@ -188,10 +194,14 @@ performer that breaks the rules above.
 - Only the newest change that's under way is sent. It waits only behind an unanswered request.
 - Every change is either still under way, or you've been told just once how it ended, with the
   outcome in the table above.
-- A change is called too late only if the work had passed its total, nothing but overs was left to
-  cancel, or the order was canceled or stopped. So **work may go on after a cancellation is too
-  late**: overs can still come, and a correction can reopen the order, even in the same call.
-- If the work overtakes an unsent change, it's too late as soon as no report is known to be missing.
+- On an open order, a resize is called too late only if the work had passed its total.
+- On an open order, an unsent cancellation never ends as too late while more work is allowed, or
+  while the work is beyond what's allowed. One that the performer refuses is called too late only if
+  the quantity was done. So **work may go on after a cancellation is too late**: the performer may
+  have refused to stop its overs or an overrun, and a correction can reopen the order, even in the
+  same call.
+- An unsent resize that the work has passed, or an unsent cancellation with nothing to stop, is too
+  late as soon as no report is known to be missing.
 - A request that's refused after the work overtook it ends as too late, unless it's due a second
   try.
 - A cancellation gets a second try if it's refused while an earlier resize is unanswered, or after
@@ -232,7 +242,7 @@ read, and reading can't notice an edit that still adds up, such as:
   messages, with and without cuts, stops and overs, and that every change ends once the links
   recover.
 - That an order with an allowance has the same events and figures as one without, apart from its
-  overruns, its maximum and what's possible.
+  overruns, its maximum, what's possible and when an unsent cancellation is too late.
 - That the JSON text of an order or a message reads back as it was written, and keeps its form.
 - That a saved order that has lost a field is refused. The exceptions are `unsent`, `premature` and
   `allowance`, which undamaged saves can lack too.

@@ -65,8 +65,8 @@ pub type Order { amendments: Amendments, inbox: Inbox, tally: Tally }
       not @amendments.unanswered.is_empty() and (total >= @tally.done or @inbox.has_gap())
     some(:cancel) => not @amendments.unanswered.is_empty()
       and (@amendments.is_canceling() or @amendments.is_second_try)
-      and (not promises.is_all_done(
-        @amendments.confirmed, @amendments.unanswered, none, @tally.done,
+      and (not promises.is_just_done(
+        @amendments.confirmed.quantity, @amendments.allowance, @amendments.unanswered, @tally.done,
       ) or @inbox.has_gap())
     none => true
   }

@@ -225,7 +225,18 @@ fn Amendments.outcome_without_sending(
   none
 }
 
+// Whether an unsent change could no longer make a difference. A cancellation still could while any
+// overs are left, and also after an overrun, since that performer may not stop by itself.
 fn Amendments.is_too_late(self, change: Change, done: Quantity) -> Bool {
+  match change {
+    :resize(total) => total < done
+    :cancel =>
+      @largest_as_sent() == @confirmed.quantity and done == @with_overs(@confirmed.quantity)
+  }
+}
+
+// Whether the work done explains a refusal, whatever reason the performer gave.
+fn Amendments.is_overtaken(self, change: Change, done: Quantity) -> Bool {
   match change {
     :resize(total) => total < done
     :cancel => @largest_as_sent() <= done
@@ -286,7 +297,7 @@ pub fn Amendments.refuse(
     // `advance` judges the second try as it does any unsent change.
     @unsent = :cancel
     @is_second_try = true
-  } else if @is_too_late(request.change, done) {
+  } else if @is_overtaken(request.change, done) {
     events.push(:ended(request.change, :too_late))
   } else {
     events.push(:ended(request.change, :refused(reason)))

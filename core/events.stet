@@ -37,8 +37,8 @@ pub type Outcome =
   // It was accepted, but this much more than the new total had been done by then.
   | overshot(Quantity)
   | refused(reason: Text)
-  // The work had passed the new total, nothing was left to cancel, or the order had been canceled
-  // or stopped.
+  // The work had passed the new total, nothing was left to cancel, a cancellation was refused after
+  // the quantity was done, or the order had been canceled or stopped.
   | too_late
   // A newer change took its place before it was sent, or before its second try.
   | replaced

@@ -100,11 +100,10 @@ pub spec fn is_right_about_lateness(now: Confirmed, done: Int, events: [Event]) 
   }
 }
 
-// Nothing but overs could still be done, however the changes that are under way turn out.
-pub spec fn is_all_done(now: Confirmed, unanswered: [Request], unsent: Change?, done: Int) -> Bool {
-  (now.is_canceled or now.is_stopped or now.quantity <= done)
-    and not unanswered.any(request => request.change is :resize(total) and total > done)
-    and not (unsent is some(:resize(total)) and total > done)
+// The work has used up the order and its overs without passing them, and no increase is on its way.
+pub spec fn is_just_done(quantity: Int, allowance: Int, unanswered: [Request], done: Int) -> Bool {
+  done == min(quantity + allowance, Int.max_value())
+    and not unanswered.any(request => request.change is :resize(total) and total > quantity)
 }
 
 // How much of a rise in the work done lies beyond the order and its overs.

@@ -167,7 +167,7 @@ pub spec fn Books.at_rest(self, done: Quantity, has_gap: Bool) -> Books {
     rest.telling(:ended(change, :too_late))
   } else if @confirmed.is_canceled {
     rest.telling(:ended(change, if change is :cancel { :unneeded } else { :too_late }))
-  } else if @has_overtaken(change, done) and not has_gap {
+  } else if @is_too_late_to_send(change, done) and not has_gap {
     rest.telling(:ended(change, :too_late))
   } else if @unanswered.any(request => change is :resize(_) or request.change is :cancel) {
     self
@@ -184,7 +184,18 @@ spec fn Books.is_over(self) -> Bool { @confirmed.is_canceled or @confirmed.is_st
 
 spec fn Books.is_resizing(self) -> Bool { @unanswered.any(request => request.change is :resize(_)) }
 
-// Whether the work has passed a new total, or has left nothing to cancel.
+// An unsent cancellation is too late only if no increase is unanswered, and the work done is just
+// the quantity plus the allowance. That sum stops at the largest quantity.
+spec fn Books.is_too_late_to_send(self, change: Change, done: Quantity) -> Bool {
+  quantity = @confirmed.quantity
+  match change {
+    :resize(total) => total < done
+    :cancel => done == min(quantity + @allowance, Int.max_value())
+      and not @unanswered.any(request => request.change is :resize(total) and total > quantity)
+  }
+}
+
+// Whether the work has passed a new total, or has left nothing but overs to cancel.
 spec fn Books.has_overtaken(self, change: Change, done: Quantity) -> Bool {
   match change {
     :resize(total) => total < done

@@ -1,6 +1,6 @@
 // The performer may make a few more than the order is for.
 
-import amend { Event, Figures, Order, Quantity }
+import amend { Event, Figures, Order, Quantity, Request }
 import ./helpers { hear, placed }
 
 test "overs count as done, and only the rise beyond the allowance is an overrun" {
@@ -60,22 +60,22 @@ test "a canceled order has no room for overs" {
   expect story.order.allowance() == 20
 }
 
-test "changes are judged by the quantity without the allowance" {
+test "a resize is judged without the allowance" {
   var story = placed(1000, allowance: 20)
   expect story.receive(1, :progress(1005)) == []
-  expect story.ask(:cancel) == ["cancel: too late"]
   expect story.ask(:resize(1002)) == ["resize to 1002: too late"]
   expect story.order.figures().maximum == 1020
   expect story.ask(:resize(1010)) == ["send request 1 on version 0: resize to 1010"]
 }
 
-test "a cancellation that's refused once only overs are left is too late, and isn't tried again" {
+test "a cancellation gets its second try for the overs, and a refusal of that is too late" {
   var story = placed(1000, allowance: 20)
   _ = story.ask(:resize(1005))
   _ = story.ask(:cancel)
   expect story.receive(1, :accepted(1)) == ["resize to 1005: accepted"]
   expect story.receive(2, :progress(1005)) == []
-  expect story.receive(3, :refused(2, "old version")) == ["cancel: too late"]
+  expect story.receive(3, :refused(2, "old version")) == ["send request 3 on version 1: cancel"]
+  expect story.receive(4, :refused(3, "on the press")) == ["cancel: too late"]
   expect story.order.figures().possible == 20
 }
 
@@ -142,8 +142,17 @@ fn run(edit order: Order, step: Step) -> List<Event> {
   events.filter(event => event is not :overrun(_))
 }
 
+// This order has just used up its overs, and so ended a cancellation that the other kept or sent.
+fn gave_up_alone(order: Order, events: [Event], others: [Event]) -> Bool {
+  if events.last() != :ended(:cancel, :too_late) { return false }
+  earlier = events[..events.size - 1]
+  order.figures().done - order.allowance() == order.confirmed().quantity
+    and others.starts_with(earlier)
+    and others[earlier.size..] is [] | [:send(Request { change: :cancel, .. })]
+}
+
 // Little can happen after a stop, so `can_stop` keeps it out of half the runs.
-test "an allowance changes nothing but the overruns and the maximum" (
+test "an allowance changes only the overruns, the maximum and when it's too late to cancel" (
   allowance: Quantity,
   steps: List<Step>,
   can_stop: Bool,
@@ -151,7 +160,18 @@ test "an allowance changes nothing but the overruns and the maximum" (
   var plain = Order.new(4), order = Order.new(4, allowance)
   for step in steps {
     if step is :stop and not can_stop { continue }
-    expect run(edit order, step) == run(edit plain, step)
+    var next = copy order, next_plain = copy plain
+    events = run(edit next, step)
+    plain_events = run(edit next_plain, step)
+    if events == plain_events {
+      order = next
+      plain = next_plain
+    } else {
+      // Neither order keeps this step, so that they can be compared on the rest.
+      expect gave_up_alone(next, events, plain_events)
+        or gave_up_alone(next_plain, plain_events, events)
+    }
+
     expect order.confirmed() == plain.confirmed() and order.unsent() == plain.unsent()
 
     figures = plain.figures()

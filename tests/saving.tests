@@ -109,6 +109,16 @@ test "a cancellation that an earlier version ended behind a resize stays ended" 
   expect hear(edit order, :accepted(1)) == [:ended(:resize(500), :accepted)]
 }
 
+test "a saved order is refused if its unsent cancellation is too late, but not after an overrun" {
+  waiting = `{"amendments":{"confirmed":{"version":0,"quantity":100,"is_canceled":false},`
+    + `"unanswered":[{"id":1,"based_on":0,"change":"cancel"}],"unsent":"cancel",`
+    + `"was_accepted":[false],"allowance":20},`
+    + `"inbox":{"taken":[{"progress":DONE}],"held":[]},"tally":{"amounts":[[1,DONE]],"done":DONE}}`
+
+  expect json.decode<Order>(waiting.replace("DONE", each("99", "100", "121"))).unsent() == :cancel
+  expect json.decode<Order>(waiting.replace("DONE", "120")) fails json.Error { .. }
+}
+
 test "a saved order with a version that the performer never accepted is refused" {
   var order = Order.new(100)
   _ = order.ask(:resize(90))
