@@ -250,6 +250,13 @@ pub fn Order.ask(edit self, change: Change) -> List<Event> {
     result.last() == :ended(change, :too_late)
   }
 
+  // A resize that's too late takes away nothing but an unsent resize, so no cancellation is lost.
+  claim if change is :resize(_)
+      and result.has(:ended(change, :too_late))
+      and (old self).unsent() is not some(:resize(_)) {
+    result == [:ended(change, :too_late)] and identical(self, old self)
+  }
+
   // The change is either under way or has ended, and no other is lost or ends twice.
   claim every other: Change {
     @amendments.accounts_for(other, result)

@@ -134,6 +134,8 @@ type Race {
   order: Order,
   performer: Performer,
   requests: List<Request> = [],
+  // The highest number on any report that has reached the order.
+  highest_heard: Int = 0,
   // The changes that have been asked for and haven't ended, and the latest that was asked for.
   open: List<Change> = [],
   latest: Change? = none,
@@ -177,10 +179,10 @@ fn Race.run(edit self, step: Step) {
       @performer.read(@requests[at], is_willing)
     }
     :read_any_report(pick) => if from_end(@performer.reports.size, pick) is some(at) {
-      @handle(@order.receive(@performer.reports[at]))
+      @receive(@performer.reports[at])
     }
     :read_next_report => if @performer.reports.get(@order.next_report() - 1) is some(report) {
-      @handle(@order.receive(report))
+      @receive(report)
     }
     :restart => {
       restored = json.decode<Order>(json.encode(@order))
@@ -196,6 +198,11 @@ fn Race.ask(edit self, change: Change) {
   @open.push(change)
   @latest = change
   @handle(@order.ask(change))
+}
+
+fn Race.receive(edit self, report: Report) {
+  @highest_heard = max(@highest_heard, report.number)
+  @handle(@order.receive(report))
 }
 
 fn Race.handle(edit self, events: [Event]) {
@@ -250,6 +257,11 @@ fn Race.check_figures(edit self) {
   expect figures.maximum <= @promised
   @promised = figures.maximum
   expect @performer.done() + @performer.room() <= @promised
+}
+
+// The reports show more work than this total, and none is known to be missing.
+fn Race.is_known_to_have_passed(self, total: Int) -> Bool {
+  total < @order.figures().done and @highest_heard < @order.next_report()
 }
 
 // Mends the links, and lets everything through.
@@ -357,7 +369,9 @@ test "a cancellation stops a performer that takes one request at a time" (
       :read_request(pick, _) => if from_end(race.requests.size, pick) is some(at) {
         race.run(:read_request(pick, is_willing: not race.performer.is_busy(race.requests[at])))
       }
-      :resize(_) | :recount(_, _) => {}
+      // Any other resize would be the customer's change of mind.
+      :resize(smaller) => if race.is_known_to_have_passed(smaller) { race.run(step) }
+      :recount(_, _) => {}
       else => race.run(step)
     }
   }
