@@ -23,13 +23,14 @@ None.
     always is.
 14. On an open order, an unsent cancellation never ends as too late while more work is allowed, or
     while the work is beyond what's allowed.
+15. A resize that's too late when I ask for it never calls off a cancellation.
 
 ## Other rules
 - A report that's early changes no figure until those before it have arrived.
 - While a report is known to be missing, a change that looks too late for the work done is kept or
   sent anyway, since the missing report may be a correction.
 - A shrink to exactly the work done isn't too late, and a finished order can still be increased.
-- A change that's too late still replaces an unsent one.
+- A change that's too late still replaces an unsent resize.
 - The maximum includes an increase that hasn't been sent yet.
 - While the order is open, the maximum and what's possible include the allowance, on top of each
   quantity that the order could end up with. Overs bring no event, so rule 2 would fail otherwise.

@@ -65,7 +65,8 @@ has to wait is kept only in the order.
 One resize is sent at a time. Later changes wait, and only the newest is kept. A cancellation doesn't
 wait for a resize. If it's refused while that resize is unanswered, or after that was accepted, it
 gets a second try, whatever the reason given. Until the resize is answered it's the `unsent()`
-change, and can be replaced or become too late like any other. A refusal of the second try is final.
+change, and can be replaced or become too late. A refusal of the second try is final. A resize that's
+already too late when you ask for it never replaces a cancellation.
 
 On an open order, an unsent cancellation is too late only if there's nothing to stop: the work done
 is exactly the confirmed quantity plus the allowance, no increase is unanswered, and no report is
@@ -135,7 +136,10 @@ unanswered, the shortfall is 400, but as many as 900 may still come.
 
 ## Limits
 - Only the quantity can be amended.
-- A newer change calls off a cancellation's second try.
+- A newer change calls off an unsent cancellation, or a cancellation's second try, unless it's a
+  resize that's too late when you ask for it. **One that only becomes too late afterward still calls
+  it off,** and while a report is missing, no resize is too late yet. So if your resize ends as too
+  late and you'd rather stop the order, cancel again.
 - A resize that's too late leaves the order running, and doesn't stop an increase that's on its way.
 - The maximum takes the reports so far as right, so a correction can pass it.
 - A correction can reopen a finished order, though never a canceled or stopped one. A change that
@@ -192,6 +196,8 @@ performer that breaks the rules above.
 **Your changes**
 - Each request gets the next id, and builds on the version that's confirmed when it's made.
 - Only the newest change that's under way is sent. It waits only behind an unanswered request.
+- A resize that's too late when you ask for it never calls off a cancellation. It changes nothing,
+  except that it replaces an unsent resize.
 - Every change is either still under way, or you've been told just once how it ended, with the
   outcome in the table above.
 - On an open order, a resize is called too late only if the work had passed its total.
@@ -206,7 +212,7 @@ performer that breaks the rules above.
   try.
 - A cancellation gets a second try if it's refused while an earlier resize is unanswered, or after
   that resize was accepted. The try goes out once the resize is answered. It's called off only if a
-  newer change is waiting at the refusal or is asked for after it, the performer stops, or the
+  newer change is waiting at the refusal or replaces it afterward, the performer stops, or the
   cancellation becomes too late. **The second try can still be refused,** and that's final.
 - Once you cancel, at most two cancellations are sent before you cancel again.
 

@@ -189,13 +189,16 @@ pub fn Order.next_report(self) -> ReportNumber {
   @inbox.next_number()
 }
 
-// Asks for a change, in place of any that hasn't been sent yet.
+// Asks for a change, in place of any that hasn't been sent yet. But a resize that's already too
+// late leaves an unsent cancellation as it is.
 pub fn Order.ask(edit self, change: Change) -> List<Event> {
   claim terminates
 
   // It sends just the requests, and gives just the outcomes, that core/rulebook.stet calls for.
+  spec done = (old self).figures().done
+  spec has_gap = (old @inbox).held.size > 0
   claim @books(result)
-    == (old self).books([]).after_asking(change).at_rest(@figures().done, @inbox.held.size > 0)
+    == (old self).books([]).after_asking(change, done, has_gap).at_rest(done, has_gap)
 
   // Asking changes nothing that's confirmed or done.
   claim @confirmed() == (old self).confirmed() and @agreed_total() == (old self).agreed_total()
@@ -209,8 +212,12 @@ pub fn Order.ask(edit self, change: Change) -> List<Event> {
     if (old self).is_unsettled(id) { @is_unsettled(id) }
   }
 
-  // Only the newest change is sent or kept to send.
-  claim @unsent() is none or @unsent() == change
+  // Only the newest change is sent or kept to send, unless it's too late to replace a cancellation.
+  claim @unsent() is none
+    or @unsent() == change
+    or (@unsent() == :cancel
+      and (old self).unsent() == :cancel
+      and result == [:ended(change, :too_late)])
   claim every event in result {
     if event is :send(request) {
       request.change == change and request.based_on == @confirmed().version
@@ -268,7 +275,7 @@ pub fn Order.ask(edit self, change: Change) -> List<Event> {
     <= if change is :cancel { 2 } else { (old self).tries_left() }
 
   var events = List<Event>()
-  @amendments.queue(change, edit events)
+  @amendments.queue(change, @tally.done, @inbox.has_gap(), edit events)
   @amendments.advance(@tally.done, @inbox.has_gap(), edit events)
   events
 }

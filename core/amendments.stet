@@ -165,7 +165,20 @@ pub fn Amendments.is_canceling(self) -> Bool {
   @unanswered.any(request => request.change is :cancel)
 }
 
-pub fn Amendments.queue(edit self, change: Change, edit events: List<Event>) {
+// Makes a change the unsent one. But a resize that's already too late would do nothing in a
+// cancellation's place, so it only ends.
+pub fn Amendments.queue(
+  edit self,
+  change: Change,
+  done: Quantity,
+  has_gap: Bool,
+  edit events: List<Event>,
+) {
+  if @unsent == :cancel and change is :resize(_) and not has_gap and @is_too_late(change, done) {
+    events.push(:ended(change, :too_late))
+    return
+  }
+
   if @unsent is some(older) { events.push(:ended(older, :replaced)) }
   @unsent = change
   @is_second_try = false

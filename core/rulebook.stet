@@ -18,8 +18,13 @@ pub spec data Books {
   events: List<Event>,
 }
 
-// A change takes the place of any that hasn't been sent.
-pub spec fn Books.after_asking(self, change: Change) -> Books {
+// A change takes the place of any that hasn't been sent. But if that's a cancellation, a resize
+// that's too late already ends, and changes nothing else.
+pub spec fn Books.after_asking(self, change: Change, done: Quantity, has_gap: Bool) -> Books {
+  if change is :resize(total) and total < done and not has_gap and @unsent == :cancel {
+    return @telling(:ended(change, :too_late))
+  }
+
   books = if @unsent is some(older) { @telling(:ended(older, :replaced)) } else { self }
   Books { ..books, unsent: change, is_second_try: false }
 }

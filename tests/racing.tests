@@ -195,6 +195,12 @@ fn Race.run(edit self, step: Step) {
 }
 
 fn Race.ask(edit self, change: Change) {
+  // Such a resize is never under way, so the cancellation is still the latest change.
+  if @order.unsent() == :cancel and change is :resize(total) and @is_known_to_have_passed(total) {
+    expect @order.ask(change) == [:ended(change, :too_late)]
+    return
+  }
+
   @open.push(change)
   @latest = change
   @handle(@order.ask(change))

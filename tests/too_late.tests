@@ -16,7 +16,7 @@ test "a waiting shrink ends as soon as the work passes it" {
   expect hear(edit order, :progress(60)) == [:ended(:resize(50), :too_late)]
 }
 
-test "a change that's too late still replaces an unsent one" {
+test "a resize that's too late still replaces an unsent resize" {
   var order = Order.new(100)
   _ = hear(edit order, :progress(60))
   _ = order.ask(:resize(90))
