@@ -1,5 +1,6 @@
 // Rules about several calls. This file is only here for its proofs, and can't be imported.
 
+import json
 import ./amend { Change, Event, Order, Report, RequestId, overrun_in }
 import ./core/promises { answers, cancellations_in, sends_nothing }
 
@@ -88,4 +89,9 @@ pub fn stays_stopped(edit order: Order, inputs: [Input]) -> List<Event> {
   }
 
   events
+}
+
+// No event has to be lost in a restart, since each can be saved and read back.
+pub proof fn every_event_reads_back(event: Event) {
+  claim json.try_decode<Event>(json.encode(event)) == event
 }

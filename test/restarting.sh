@@ -24,6 +24,13 @@ test "a refused cancellation is saved in one record with its order" {
   expect saved.order == order
   expect saved.events.map(event => "{event}") == ["cancel: refused (busy)"]
 }
+
+test "any event reads back the same, alone or beside an order" (events: List<Event>) {
+  for event in events { expect json.decode<Event>(json.encode(event)) == event }
+
+  saved = Saved { order: Order.new(1000), events }
+  expect json.decode<Saved>(json.encode(saved)) == saved
+}
 END
 
 stet test events.tests
