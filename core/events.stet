@@ -1,5 +1,6 @@
 // What the package tells its caller.
 
+import json { Json }
 import ./messages { Change, Quantity, Report, ReportNumber, Request }
 
 pub type Event =
@@ -17,6 +18,10 @@ pub type Event =
   | cut(from: Quantity, to: Quantity, reason: Text)
   // The performer ended the order by itself, this far short of the agreed total.
   | stopped(shortfall: Quantity, reason: Text)
+
+// A caller saves the events that it has yet to handle, so renaming a case here or in what an event
+// holds would break its saves.
+pub Event is Json
 
 pub Event is Shown {
   fn text(self) -> Text {
@@ -45,6 +50,8 @@ pub type Outcome =
   // It wasn't sent, because the order was already that way.
   | unneeded
 
+pub Outcome is Json
+
 pub Outcome is Shown {
   fn text(self) -> Text {
     match self {
@@ -70,6 +77,8 @@ pub type Flaw =
   | too_large
   // It cuts the order to more than the confirmed quantity.
   | raises_order
+
+pub Flaw is Json
 
 pub Flaw is Shown {
   fn text(self) -> Text {
