@@ -14,7 +14,7 @@ import local/amend { Event, Order, Report }
 fn handle(events: [Event]) {
   for event in events {
     match event {
-      // Save the order first, and then pass the request to the performer.
+      // Save first, as "Restarts" shows, and then pass the request to the performer.
       :send(request) => Console.print("send {request.change}")
       :ended(change, outcome) => Console.print("{change}: {outcome}")
       :missing(number) => Console.print("ask again for report {number}")
@@ -54,13 +54,10 @@ fn main() {
 | `next_report()` | The first report that hasn't arrived. The figures cover all those before it. |
 
 Quantities are whole numbers from 0 up. Check one from outside with `Quantity.of(n)`, or read it as
-JSON. `Order`, `Request` and `Report` all work with `json.encode` and `json.decode`. Events, reports,
-news, changes, outcomes and flaws print as plain words, such as `report 4: progress of 30`. An order
-keeps its reports, so it grows with them, but a call takes no longer for that. Reading a saved order
-recounts them, and fails if the work done doesn't match.
-
-Save the order after each `ask` or `receive`, even one that returns no events, since a change that
-has to wait is kept only in the order.
+JSON. `Order`, `Event`, `Request` and `Report` all work with `json.encode` and `json.decode`. Events,
+reports, news, changes, outcomes and flaws print as plain words, such as `report 4: progress of 30`.
+An order keeps its reports, so it grows with them, but a call takes no longer for that. Reading a
+saved order recounts them, and fails if the work done doesn't match.
 
 One resize is sent at a time. Later changes wait, and only the newest is kept. A cancellation doesn't
 wait for a resize. If it's refused while that resize is unanswered, or after that was accepted, it
@@ -83,6 +80,53 @@ Each change ends in one of these ways:
 | `:too_late` | The work had passed the new total, nothing was left to cancel, a cancellation was refused after the quantity was done, or the order was canceled or stopped. **A late shrink doesn't stop the order**, so cancel if you want that. |
 | `:replaced` | A newer change took its place before it was sent, or before its second try. |
 | `:unneeded` | The order was already that way. |
+
+## Restarts
+Save after each `ask` or `receive`, even one that returns no events, since a change that has to wait
+is kept only in the order. **Save the call's events in the same write,** and take them out only once
+they're handled, since the order never gives them again. Then a crash may repeat an event, but never
+loses one.
+
+```stet
+import io
+import json { Json }
+import local/amend { Event, Order, Report }
+
+data Job is Json { order: Order, unhandled: List<Event> }
+
+// Carries on with the saved job, or starts one if there's none.
+fn Job.open() -> Job {
+  text = io.read("job.json") catch io.Error { reason: :missing, .. } {
+    return Job { order: Order.new(1000), unhandled: [] }
+  }
+
+  var job = json.decode<Job>(text)
+  job.save_and_handle([])
+  job
+}
+
+fn Job.save_and_handle(edit self, events: [Event]) {
+  @unhandled.extend(events)
+  io.save("job.json", json.encode(self))
+  if @unhandled.is_empty() { return }
+
+  // After a crash, this may run again for the same events.
+  for event in @unhandled { Console.print("{event}") }
+  @unhandled.clear()
+  io.save("job.json", json.encode(self))
+}
+
+fn main() {
+  var job = Job.open()
+  asked = job.order.ask(:cancel)
+  job.save_and_handle(asked)  // send request 1 on version 0: cancel
+  heard = job.order.receive(Report { number: 1, news: :refused(1, "busy") })
+  job.save_and_handle(heard)  // cancel: refused (busy)
+}
+```
+
+A repeated `:send` does no harm, since the performer answers a repeated request the same way. A crash
+before the save undoes the whole call, so ask for that change again, or have that report sent again.
 
 ## Overs
 A press can't stop on an exact copy, so you may have agreed to a few extra, called overs. Give that
@@ -223,6 +267,7 @@ performer that breaks the rules above.
   from a number that's out of range does panic, so check one from outside first.
 - The checks on a saved order refuse none that this version could have saved. That its JSON text
   reads back, and that older saves do, is only tested.
+- Every event reads back from its JSON text as the same event.
 
 **Where the proofs stop.** They can't show that the performer's reports are true, or that you pass on
 the requests and save the order. A mistaken answer that arrives after its request was made looks just
@@ -249,7 +294,10 @@ read, and reading can't notice an edit that still adds up, such as:
   recover.
 - That an order with an allowance has the same events and figures as one without, apart from its
   overruns, its maximum, what's possible and when an unsent cancellation is too late.
-- That the JSON text of an order or a message reads back as it was written, and keeps its form.
+- That the JSON text of an order or a message reads back as it was written, and that it and an
+  event's keep their form.
+- That another project can save events beside an order, and that the example under "Restarts" loses
+  none in simulated crashes and disk failures (test/restarting.sh).
 - That a saved order that has lost a field is refused. The exceptions are `unsent`, `premature` and
   `allowance`, which undamaged saves can lack too.
 - That a save from before there were cuts, stops or allowances still reads, with a shortfall and an

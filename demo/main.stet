@@ -2,7 +2,8 @@
 
 import amend { Change, Event, News, Order, Report }
 
-// A real program would save the order here, and then pass each request to the performer.
+// A real program would save the order and the events here, and then pass each request to the
+// performer.
 fn handle(order: Order, events: [Event]) {
   for event in events { Console.print("  {event}") }
 

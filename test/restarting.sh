@@ -33,4 +33,45 @@ test "any event reads back the same, alone or beside an order" (events: List<Eve
 }
 END
 
-stet test events.tests
+# README.md's example of a restart is tried just as it's written.
+awk '/^## / { is_restarts = ($2 == "Restarts") } /^```$/ { is_code = 0 } is_code { print }
+  is_restarts && /^```stet$/ { is_code = 1 }' "$package/README.md" > job.stet
+
+cat > job.tests <<'END'
+import local/amend { News }
+import sim
+import system { FakeDisk, FakeStdout }
+
+with Console = FakeStdout.new(), Fs, Disk, FileInfo, FileControl = FakeDisk.new()
+
+// The performer sends all of its reports again after each restart, the last one first.
+fn hear_all() {
+  var job = Job.open()
+  for at, news in reverse [News.refused(1, "busy"), :progress(1200), :stopped("no ink")] {
+    events = job.order.receive(Report { number: at + 1, news })
+    job.save_and_handle(events)
+  }
+}
+
+test "a crash or a failed save may repeat an event, but loses none" {
+  var job = Job.open()
+  asked = job.order.ask(:cancel)
+  job.save_and_handle(asked)
+
+  simulate(() => sim.with_crashes(() => { hear_all() catch io.Error(_) {} }))
+  Disk.restart(Sim.below(9))
+  hear_all()
+
+  var told = List<Text>()
+  for line in Console.out.utf8_lossy().lines() { told.push_unique(line) }
+  expect told == [
+    "send request 1 on version 0: cancel",
+    "report 1 is missing",
+    "cancel: refused (busy)",
+    "overran by 200",
+    "stopped, 0 short (no ink)",
+  ]
+}
+END
+
+stet test --thorough events.tests job.tests
