@@ -24,6 +24,7 @@ None.
 14. On an open order, an unsent cancellation never ends as too late while more work is allowed, or
     while the work is beyond what's allowed.
 15. A resize that's too late when I ask for it never calls off a cancellation.
+16. I can always tell whether a report is waiting behind a missing one.
 
 ## Other rules
 - A report that's early changes no figure until those before it have arrived.

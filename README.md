@@ -52,6 +52,7 @@ fn main() {
 | `unanswered()` | The requests to send again after a timeout or a restart. |
 | `unsent()` | The change that's waiting for an earlier one to be answered. |
 | `next_report()` | The first report that hasn't arrived. The figures cover all those before it. |
+| `held_up_by()` | That same report if a later one has arrived and is waiting for it, and otherwise none. |
 
 Quantities are whole numbers from 0 up. Check one from outside with `Quantity.of(n)`, or read it as
 JSON. `Order`, `Event`, `Request` and `Report` all work with `json.encode` and `json.decode`. Events,
@@ -127,6 +128,10 @@ fn main() {
 
 A repeated `:send` does no harm, since the performer answers a repeated request the same way. A crash
 before the save undoes the whole call, so ask for that change again, or have that report sent again.
+
+**After a timeout or a restart, check `held_up_by()`,** and ask the performer again for any report
+that it names. A stop may be waiting behind that one, the figures won't show it, and a repeated
+report brings no new `:missing`. Send the `unanswered()` requests again too.
 
 ## Overs
 A press can't stop on an exact copy, so you may have agreed to a few extra, called overs. Give that
@@ -229,6 +234,7 @@ performer that breaks the rules above.
   corrected amount, in whatever order they arrived. An amount that would take the sum past the
   largest Int is passed over.
 - A repeated report changes nothing.
+- `held_up_by()` is the first missing report if any later one has arrived, and otherwise none.
 - Only a correction lowers `done`. Asking for a change never does, and nor does an answer.
 - The work done never passes a maximum that you were given by more than the overruns that you're told
   of afterward. That holds until you ask for a total that, with the allowance, is above that maximum.

@@ -189,6 +189,18 @@ pub fn Order.next_report(self) -> ReportNumber {
   @inbox.next_number()
 }
 
+// The missing report that later ones are waiting for, to ask for again after a timeout or a
+// restart.
+pub fn Order.held_up_by(self) -> ReportNumber? {
+  claim result is none or result == @next_report()
+
+  // It's none just if no report has arrived beyond the first that's missing.
+  claim (result is none)
+    == every number: ReportNumber { number < @next_report() or @inbox.heard(number) is none }
+
+  if @inbox.has_gap() { @inbox.next_number() } else { none }
+}
+
 // Asks for a change, in place of any that hasn't been sent yet. But a resize that's already too
 // late leaves an unsent cancellation as it is.
 pub fn Order.ask(edit self, change: Change) -> List<Event> {

@@ -52,6 +52,7 @@ fn main() {
     order.figures() == Figures { done: 30, remaining: 70, possible: 70, maximum: 100 },
     order.unsent() == :resize(80),
     order.next_report() == 2,
+    order.held_up_by() is none,
     order.allowance() == 0,
     json.decode<Order>(json.encode(Order.new(100, allowance: 5))).allowance() == 5,
   ]

@@ -10,7 +10,11 @@ const cuts = 200_000
 
 fn main() {
   var order = Order.new(reports)
-  for number in reverse 1..=reports { _ = order.receive(Report { number, news: :progress(1) }) }
+  for number in reverse 1..=reports {
+    _ = order.receive(Report { number, news: :progress(1) })
+    if (order.held_up_by() == 1) != (number > 1) { panic("the gap is wrong after {number}") }
+  }
+
   for id in 1..=amendments {
     _ = order.ask(:resize(reports + id))
     _ = order.receive(Report { number: order.next_report(), news: :correction(id, 0) })

@@ -255,6 +255,9 @@ fn Race.check_figures(edit self) {
     short: figures.shortfall,
   } == books
 
+  next = @order.next_report()
+  expect @order.held_up_by() == if @highest_heard > next { next } else { none }
+
   expect figures.done + figures.possible == figures.maximum
   expect @told_quantity == books.confirmed.quantity
   expect @is_told_of_stop == books.confirmed.is_stopped

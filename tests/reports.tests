@@ -1,5 +1,5 @@
 import amend { Conflict, News, Order, Report }
-import ./helpers { hear }
+import ./helpers { hear, placed }
 
 test "progress adds up" {
   var order = Order.new(100)
@@ -26,6 +26,23 @@ test "an early report waits for those before it" {
   expect order.figures().done == 3
   expect order.receive(Report { number: 3, news: :progress(4) }) == []
   expect order.figures().done == 15 and order.next_report() == 5
+}
+
+test "an order says which report is holding it up, even when no event does" {
+  var story = placed(1000)
+  expect story.order.held_up_by() is none
+  expect story.receive(2, :stopped("press broke")) == ["report 1 is missing"]
+  expect story.order.held_up_by() == 1
+  expect story.receive(2, :stopped("press broke")) == []
+  expect story.order.held_up_by() == 1
+
+  expect story.receive(4, :correction(1, 90)) == ["report 1 is missing"]
+  expect story.receive(1, :progress(100))
+    == ["stopped, 900 short (press broke)", "report 3 is missing"]
+  expect story.order.held_up_by() == 3
+
+  expect story.receive(3, :correction(1, 95)) == []
+  expect story.order.figures().done == 90 and story.order.held_up_by() is none
 }
 
 test "a different report with a used number is refused, and changes nothing" {
