@@ -127,7 +127,8 @@ fn main() {
 ```
 
 A repeated `:send` does no harm, since the performer answers a repeated request the same way. A crash
-before the save undoes the whole call, so ask for that change again, or have that report sent again.
+before the save undoes the whole call, so ask for that change again, or have the performer send its
+reports again from `next_report()` on.
 
 **After a timeout or a restart, check `held_up_by()`,** and ask the performer again for any report
 that it names. A stop may be waiting behind that one, the figures won't show it, and a repeated
@@ -252,10 +253,10 @@ performer that breaks the rules above.
   outcome in the table above.
 - On an open order, a resize is called too late only if the work had passed its total.
 - On an open order, an unsent cancellation never ends as too late while more work is allowed, or
-  while the work is beyond what's allowed. One that the performer refuses is called too late only if
-  the quantity was done. So **work may go on after a cancellation is too late**: the performer may
-  have refused to stop its overs or an overrun, and a correction can reopen the order, even in the
-  same call.
+  while the work is beyond what's allowed. A refusal ends a cancellation as too late only if the
+  quantity was done. So **work may go on after a cancellation is too late**: the performer may have
+  refused to stop its overs or an overrun, and a correction can reopen the order, even in the same
+  call.
 - An unsent resize that the work has passed, or an unsent cancellation with nothing to stop, is too
   late as soon as no report is known to be missing.
 - A request that's refused after the work overtook it ends as too late, unless it's due a second
@@ -276,9 +277,9 @@ performer that breaks the rules above.
 - Every event reads back from its JSON text as the same event.
 
 **Where the proofs stop.** They can't show that the performer's reports are true, or that you pass on
-the requests and save the order. A mistaken answer that arrives after its request was made looks just
-like a real one. Nor can they show that a save is undamaged. The rules hold for the order as it was
-read, and reading can't notice an edit that still adds up, such as:
+the requests and save the order and its events. A mistaken answer that arrives after its request was
+made looks just like a real one. Nor can they show that a save is undamaged. The rules hold for the
+order as it was read, and reading can't notice an edit that still adds up, such as:
 
 - a different quantity, agreed total or allowance, or a lost allowance, which reads as 0
 - `is_canceled` set to false
