@@ -4,27 +4,28 @@
 None.
 
 ## Rules that must always hold
-1. My order changes only when the performer confirms my change, cuts the order or stops it.
+1. My order changes only when the performer confirms my change, cuts the order or stops it. A cut or
+   a stop never raises my order or its maximum.
 2. However my unanswered requests turn out, no more gets done than the maximum I was shown, unless I
    ask for more or I'm told that the performer overran.
 3. Each progress report counts once, however often and in whatever order it arrives.
-4. Canceling or shrinking never erases work that was done.
+4. A cancellation, a shrink, a cut or a stop never erases work that was done.
 5. Every request that I send builds on the last version that the performer accepted.
 6. A change that I've replaced before it was sent is never sent.
 7. I'm told, once, how each of my changes ended, including when it came too late.
-8. If my newest change is a cancellation, a refusal that comes while my resize is unanswered never
-   ends it as refused.
+8. My cancellation isn't given up too soon:
+   - If it's my newest change, a refusal that comes while my resize is unanswered never ends it as
+     refused.
+   - While it's unsent and the order is open, it never ends as too late if more work is allowed, or
+     if the work is beyond what's allowed.
+   - A resize that's too late when I ask for it never calls it off.
 9. One cancellation of mine leads to two requests at most.
-10. A cut or a stop never raises my order or its maximum, and never erases work that was done.
-11. Unless my cancellation was accepted, the work done, what remains and the shortfall add up to the
+10. Unless my cancellation was accepted, the work done, what remains and the shortfall add up to the
     agreed total, or to the work done if that's more.
-12. Once the performer has stopped, nothing is sent and nothing remains.
-13. On an open order, work within the allowance is never called an overrun, and any rise beyond it
+11. Once the performer has stopped, nothing is sent and nothing remains.
+12. On an open order, work within the allowance is never called an overrun, and any rise beyond it
     always is.
-14. On an open order, an unsent cancellation never ends as too late while more work is allowed, or
-    while the work is beyond what's allowed.
-15. A resize that's too late when I ask for it never calls off a cancellation.
-16. I can always tell whether a report is waiting behind a missing one.
+13. I can always tell whether a report is waiting behind a missing one.
 
 ## Other rules
 - A report that's early changes no figure until those before it have arrived.
