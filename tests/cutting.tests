@@ -1,7 +1,7 @@
 // The performer lowers an order by itself.
 
 import amend { Confirmed, Figures, News, Order }
-import ./helpers { Story }
+import ./helpers { Story, placed }
 
 fn cut(total: Int) -> News { :cut(total, "out of paper") }
 
@@ -102,4 +102,23 @@ test "a cut that leaves nothing to do ends a cancellation that's waiting for its
   _ = story.receive(1, :refused(2, "busy"))
   expect story.receive(2, :progress(60)) == []
   expect story.receive(3, cut(60)) == ["cut from 100 to 60 (out of paper)", "cancel: too late"]
+}
+
+test "a resize can be not needed while a cut is waiting its turn" {
+  var story = placed(1000)
+  _ = story.receive(2, cut(600))
+  expect story.ask(:resize(1000)) == ["resize to 1000: not needed"]
+  expect story.receive(1, :progress(100)) == ["cut from 1000 to 600 (out of paper)"]
+  expect story.ask(:resize(1000)) == ["send request 1 on version 0: resize to 1000"]
+  expect story.order.figures().maximum == 1000 and story.order.figures().shortfall == 400
+}
+
+test "a cut can cap an increase only after that's accepted" {
+  var story = placed(1000)
+  _ = story.ask(:resize(5000))
+  expect story.receive(1, cut(2000)) == ["can't use report 1: it would raise the order"]
+  _ = story.receive(2, :accepted(1))
+  expect story.order.figures().remaining == 5000 and story.order.figures().shortfall == 0
+  expect story.receive(3, cut(2000)) == ["cut from 5000 to 2000 (out of paper)"]
+  expect story.order.figures().shortfall == 3000
 }

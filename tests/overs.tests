@@ -25,6 +25,24 @@ test "a correction can pass the allowance, and can take the overs back" {
   expect story.order.figures() == Figures { done: 995, remaining: 5, possible: 25, maximum: 1020 }
 }
 
+test "an overrun isn't taken back by a correction, so the same work can be announced twice" {
+  var story = placed(1000, allowance: 20)
+  expect story.receive(1, :progress(1030)) == ["overran by 10"]
+  expect story.receive(2, :correction(1, 0)) == []
+  expect story.order.figures().maximum == 1020
+  expect story.receive(3, :progress(1030)) == ["overran by 10"]
+  expect story.order.figures().maximum == 1030
+}
+
+test "an increase that the overs have passed is accepted with too many" {
+  var story = placed(1000, allowance: 20)
+  _ = story.ask(:resize(1010))
+  expect story.receive(1, :progress(1015)) == []
+  expect story.receive(2, :accepted(1))
+    == ["resize to 1010: accepted, but 5 too many were already done"]
+  expect story.order.figures().maximum == 1030
+}
+
 test "the allowance is counted from an accepted shrink, which still says how many too many" {
   var story = placed(1000, allowance: 20)
   _ = story.ask(:resize(500))

@@ -1,4 +1,5 @@
 import amend { Conflict, News, Order, Report }
+import json
 import ./helpers { hear, placed }
 
 test "progress adds up" {
@@ -131,4 +132,23 @@ test "an answer that arrived before its request was made settles nothing" {
   expect order.confirmed().version == 0 and order.unanswered().size == 1
   expect order.receive(report) == []
   expect hear(edit order, :accepted(1)) == [:ended(change, :accepted)]
+}
+
+test "a stray report is acted on once the numbers reach it, and the real one is then a conflict" {
+  var story = placed(1000)
+  expect story.receive(3, :stopped("wrong job")) == ["report 1 is missing"]
+  expect story.receive(1, :progress(100)) == ["report 2 is missing"]
+  expect story.receive(2, :progress(200)) == ["stopped, 700 short (wrong job)"]
+  expect story.receive(3, :progress(50)) fails Conflict { number: 3 }
+  expect story.order.figures().done == 300
+}
+
+test "a report that can't be read holds up the order until another is passed in for it" {
+  var story = placed(1000)
+  _ = story.receive(1, :progress(100))
+  expect json.decode<Report>(`{"number":2,"news":{"progress":-5}}`) fails json.Error { .. }
+  _ = story.receive(3, :stopped("press broke"))
+  expect story.order.held_up_by() == 2
+  expect story.receive(2, :progress(0)) == ["stopped, 900 short (press broke)"]
+  expect story.order.held_up_by() is none
 }

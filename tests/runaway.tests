@@ -69,3 +69,21 @@ test "so can work that a shrink has left above it" {
   _ = story.receive(2, :accepted(1))
   expect story.ask(:cancel) == ["send request 2 on version 1: cancel"]
 }
+
+test "an overrun can go on after a refused cancellation is called too late" {
+  var story = placed(1000)
+  _ = story.receive(1, :progress(1500))
+  _ = story.ask(:cancel)
+  expect story.receive(2, :refused(1, "on the press")) == ["cancel: too late"]
+  expect story.receive(3, :progress(100)) == ["overran by 100"]
+  expect story.ask(:cancel) == ["send request 2 on version 0: cancel"]
+}
+
+test "a correction can reopen the order in the very call that calls a cancellation too late" {
+  var story = placed(1000)
+  _ = story.ask(:cancel)
+  _ = story.receive(2, :refused(1, "finished"))
+  _ = story.receive(3, :correction(1, 900))
+  expect story.receive(1, :progress(1000)) == ["cancel: too late"]
+  expect story.order.figures().remaining == 100
+}

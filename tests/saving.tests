@@ -1,6 +1,6 @@
 import amend { Confirmed, Event, Figures, Flaw, News, Order, Outcome, Report, Request }
 import json
-import ./helpers { hear, sent }
+import ./helpers { hear, placed, sent }
 
 // Callers have orders on disk in this form, so a later version has to go on reading it.
 const saved = `{"amendments":{"confirmed":{"version":0,"quantity":100,"is_canceled":false},`
@@ -212,6 +212,25 @@ test "a saved order that disagrees with its reports about a cut or a stop is ref
   )
 
   expect json.decode<Order>(cut_and_stopped.replace(good, bad)) fails json.Error { .. }
+}
+
+test "a save has the agreed total after any cut, even one that changed nothing" {
+  var story = placed(1000)
+  expect story.receive(1, :cut(1000, "x")) == []
+  _ = story.ask(:resize(1200))
+  _ = story.receive(2, :accepted(1))
+  text = json.encode(story.order)
+  expect text
+    == `{"amendments":{"confirmed":{"version":1,"quantity":1200,"is_canceled":false},`
+      + `"unanswered":[],"was_accepted":[true],"agreed":1200},`
+      + `"inbox":{"taken":[{"cut":[1000,"x"]},{"accepted":1}],"held":[]},`
+      + `"tally":{"amounts":[],"done":0}}`
+  expect json.decode<Order>(text.replace(`,"agreed":1200`, "")) fails json.Error { .. }
+}
+
+test "a save with no cut is refused if it has an agreed total" {
+  text = older.replace(`"was_accepted":[true]`, `"was_accepted":[true],"agreed":900`)
+  expect json.decode<Order>(text) fails json.Error { .. }
 }
 
 // Later versions have to go on reading this form too.
