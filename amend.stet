@@ -60,15 +60,14 @@ pub type Order { amendments: Amendments, inbox: Inbox, tally: Tally }
   claim promises.is_on_record(@amendments.confirmed, @amendments.agreed, @inbox.taken)
 
   // A change waits only behind an unanswered request, and only until it's known to be too late.
-  claim match @amendments.unsent {
-    some(:resize(total)) =>
-      not @amendments.unanswered.is_empty() and (total >= @tally.done or @inbox.has_gap())
-    some(:cancel) => not @amendments.unanswered.is_empty()
-      and (@amendments.is_canceling() or @amendments.is_second_try)
-      and (not promises.is_just_done(
-        @amendments.confirmed.quantity, @amendments.allowance, @amendments.unanswered, @tally.done,
-      ) or @inbox.has_gap())
-    none => true
+  claim if @amendments.unsent is some(change) {
+    not @amendments.unanswered.is_empty()
+      and (change is :resize(_) or @amendments.is_canceling() or @amendments.is_second_try)
+      and (@inbox.has_gap()
+        or not promises.is_too_late_to_send(
+          change, @amendments.confirmed.quantity, @amendments.allowance, @amendments.unanswered,
+          @tally.done,
+        ))
   }
 
 // An order can outlast the program that tracks it.
@@ -163,7 +162,7 @@ pub fn Order.figures(self) -> Figures {
   maximum = @amendments.maximum(done)
   Figures {
     done,
-    remaining: @amendments.expected(done) - done,
+    remaining: @amendments.total_without_overs(done) - done,
     possible: maximum - done,
     maximum,
     shortfall: @amendments.shortfall(done),
@@ -589,7 +588,7 @@ fn apply(
   }
 
   claim amendments.unsent == before.unsent
-    or is_second_try(before, amendments)
+    or has_requeued_cancellation(before, amendments)
     or is_dropped(amendments)
   claim every first: Amendments {
     if changes_stand(first, before) { changes_stand(first, amendments) }
@@ -612,7 +611,7 @@ fn apply(
   claim amendments.maximum(tally.done) - before.maximum(old tally.done)
     <= overrun_in(events) - overrun_in(old events)
 
-  allowed = amendments.allowed(tally.done)
+  limit = amendments.total_with_overs(tally.done)
   match report.news {
     :progress(amount) => tally.count(report.number, amount)
     :correction(number, amount) => tally.correct(number, amount)
@@ -625,7 +624,7 @@ fn apply(
     events.push(:unusable(report, flaw))
   }
 
-  if tally.done > allowed { events.push(:overrun(tally.done - allowed)) }
+  if tally.done > limit { events.push(:overrun(tally.done - limit)) }
 }
 
 // The claims are written in these terms.
@@ -646,7 +645,7 @@ spec fn Order.as_agreed(self) -> Confirmed { promises.as_agreed(@confirmed(), @a
 // The quantity that was placed, or the last resize that was accepted.
 pub spec fn Order.agreed_total(self) -> Int { @as_agreed().quantity }
 
-pub spec fn Order.has_ended(self) -> Bool { @confirmed().is_canceled or @confirmed().is_stopped }
+pub spec fn Order.has_ended(self) -> Bool { promises.has_ended(@confirmed()) }
 
 // The most work that a quantity allows. The work done never passes the largest Int.
 pub spec fn Order.with_overs(self, quantity: Int) -> Int {

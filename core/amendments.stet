@@ -107,13 +107,13 @@ pub fn Amendments.new(quantity: Quantity, allowance: Quantity) -> Amendments {
 
 fn Amendments.has_ended(self) -> Bool { @confirmed.is_canceled or @confirmed.is_stopped }
 
-// The total that the confirmed order comes to.
-pub fn Amendments.expected(self, done: Quantity) -> Quantity {
+// The total that the confirmed order comes to, if the performer makes no more overs.
+pub fn Amendments.total_without_overs(self, done: Quantity) -> Quantity {
   if @has_ended() { done } else { max(@confirmed.quantity, done) }
 }
 
-// The most that can be done without an overrun.
-pub fn Amendments.allowed(self, done: Quantity) -> Quantity {
+// The total that it comes to if the performer makes them all. Any more is an overrun.
+pub fn Amendments.total_with_overs(self, done: Quantity) -> Quantity {
   if @has_ended() { done } else { max(@with_overs(@confirmed.quantity), done) }
 }
 
@@ -127,7 +127,7 @@ pub fn Amendments.agreed_total(self) -> Quantity { @agreed else @confirmed.quant
 
 // How much of the agreed total the performer won't do.
 pub fn Amendments.shortfall(self, done: Quantity) -> Quantity {
-  if @confirmed.is_canceled { 0 } else { max(@agreed_total() - @expected(done), 0) }
+  if @confirmed.is_canceled { 0 } else { max(@agreed_total() - @total_without_overs(done), 0) }
 }
 
 // The largest total that the order could come to, with its overs. The unsent change counts too,
@@ -165,8 +165,8 @@ pub fn Amendments.is_canceling(self) -> Bool {
   @unanswered.any(request => request.change is :cancel)
 }
 
-// Makes a change the unsent one. But a resize that's already too late would do nothing in a
-// cancellation's place, so it only ends.
+// Makes a change the unsent one. But one that would end without being sent, such as a late shrink,
+// would do nothing in a cancellation's place, so it only ends.
 pub fn Amendments.queue(
   edit self,
   change: Change,
@@ -174,8 +174,8 @@ pub fn Amendments.queue(
   has_gap: Bool,
   edit events: List<Event>,
 ) {
-  if @unsent == :cancel and change is :resize(_) and not has_gap and @is_too_late(change, done) {
-    events.push(:ended(change, :too_late))
+  if @unsent == :cancel and @outcome_without_sending(change, done, has_gap) is some(outcome) {
+    events.push(:ended(change, outcome))
     return
   }
 
@@ -233,14 +233,14 @@ fn Amendments.outcome_without_sending(
   }
 
   // A missing report may be a correction, so while there's a gap the performer has to judge.
-  if not has_gap and @is_too_late(change, done) { return :too_late }
+  if not has_gap and @is_too_late_to_send(change, done) { return :too_late }
   if @unanswered.is_empty() and change == :resize(@confirmed.quantity) { return :unneeded }
   none
 }
 
 // Whether an unsent change could no longer make a difference. A cancellation still could while any
 // overs are left, and also after an overrun, since that performer may not stop by itself.
-fn Amendments.is_too_late(self, change: Change, done: Quantity) -> Bool {
+fn Amendments.is_too_late_to_send(self, change: Change, done: Quantity) -> Bool {
   match change {
     :resize(total) => total < done
     :cancel =>
@@ -249,7 +249,7 @@ fn Amendments.is_too_late(self, change: Change, done: Quantity) -> Bool {
 }
 
 // Whether the work done explains a refusal, whatever reason the performer gave.
-fn Amendments.is_overtaken(self, change: Change, done: Quantity) -> Bool {
+fn Amendments.is_refused_as_too_late(self, change: Change, done: Quantity) -> Bool {
   match change {
     :resize(total) => total < done
     :cancel => @largest_as_sent() <= done
@@ -310,7 +310,7 @@ pub fn Amendments.refuse(
     // `advance` judges the second try as it does any unsent change.
     @unsent = :cancel
     @is_second_try = true
-  } else if @is_overtaken(request.change, done) {
+  } else if @is_refused_as_too_late(request.change, done) {
     events.push(:ended(request.change, :too_late))
   } else {
     events.push(:ended(request.change, :refused(reason)))

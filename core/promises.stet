@@ -5,6 +5,8 @@ import ./amendments { Confirmed }
 import ./events { Event }
 import ./messages { Change, News, Quantity, Request }
 
+pub spec fn has_ended(order: Confirmed) -> Bool { order.is_canceled or order.is_stopped }
+
 // The order as the customer and the performer agreed it, without any cut or stop.
 pub spec fn as_agreed(now: Confirmed, agreed: Quantity?) -> Confirmed {
   Confirmed { ..now, quantity: agreed else now.quantity, is_stopped: false }
@@ -49,7 +51,7 @@ pub spec fn is_agreed_or_cut(
   asked: [Request],
   reports: [News],
 ) -> Bool {
-  if before.is_canceled or before.is_stopped { return now == before }
+  if has_ended(before) { return now == before }
   is_cut = has_cut_to(now.quantity, reports)
   now.quantity == before.quantity
     or (is_cut and now.quantity < before.quantity)
@@ -91,7 +93,7 @@ pub spec fn accepted_total(event: Event) -> Int? {
 
 // Each change that's called too late could no longer make a difference to the confirmed order.
 pub spec fn is_right_about_lateness(now: Confirmed, done: Int, events: [Event]) -> Bool {
-  now.is_canceled or now.is_stopped or every event in events {
+  has_ended(now) or every event in events {
     match event {
       :ended(:resize(total), :too_late) => total < done
       :ended(:cancel, :too_late) => now.quantity <= done
@@ -100,15 +102,23 @@ pub spec fn is_right_about_lateness(now: Confirmed, done: Int, events: [Event]) 
   }
 }
 
-// The work has used up the order and its overs without passing them, and no increase is on its way.
-pub spec fn is_just_done(quantity: Int, allowance: Int, unanswered: [Request], done: Int) -> Bool {
+// The work has passed a resize's total. For a cancellation, it has used up the order and its overs
+// without passing them, and no increase is on its way.
+pub spec fn is_too_late_to_send(
+  change: Change,
+  quantity: Int,
+  allowance: Int,
+  unanswered: [Request],
+  done: Int,
+) -> Bool {
+  if change is :resize(total) { return total < done }
   done == min(quantity + allowance, Int.max_value())
     and not unanswered.any(request => request.change is :resize(total) and total > quantity)
 }
 
 // How much of a rise in the work done lies beyond the order and its overs.
 pub spec fn rise_beyond(order: Confirmed, allowance: Int, before: Int, after: Int) -> Int {
-  limit = if order.is_canceled or order.is_stopped { 0 } else { order.quantity + allowance }
+  limit = if has_ended(order) { 0 } else { order.quantity + allowance }
   max(after - max(before, limit), 0)
 }
 
@@ -147,10 +157,7 @@ pub spec fn is_unsettled(
   requests_made: Int,
 ) -> Bool {
   now.version != id
-    and (id > requests_made
-      or unanswered.any(request => request.id == id)
-      or now.is_canceled
-      or now.is_stopped)
+    and (id > requests_made or unanswered.any(request => request.id == id) or has_ended(now))
 }
 
 pub spec fn answers(news: News, id: Int) -> Bool {

@@ -64,7 +64,7 @@ pub spec fn Books.after_report(self, report: Report, earlier: [News], is_prematu
 }
 
 // An overrun is the rise in the work done beyond the confirmed quantity and the allowance. Once the
-// order is over, it's any rise.
+// order has ended, it's any rise.
 spec fn Books.after_work(
   self,
   report: Report,
@@ -74,7 +74,7 @@ spec fn Books.after_work(
 ) -> Books {
   sequence = earlier + [report.news]
   before = work_in(earlier)
-  room = if @is_over() { 0 } else { max(@confirmed.quantity + @allowance - before, 0) }
+  room = if @has_ended() { 0 } else { max(@confirmed.quantity + @allowance - before, 0) }
   excess = work_in(sequence) - before - room
   match amounts_in(sequence).get(of - 1) {
     some(some(counted)) if counted != amount => @telling(:unusable(report, :too_large))
@@ -111,7 +111,7 @@ spec fn Books.after_refusal(self, request: Request, reason: Text, done: Quantity
       and (request.based_on < @confirmed.version or @is_resizing())
       and @unsent is none {
     Books { ..self, unsent: :cancel, is_second_try: true }
-  } else if @has_overtaken(request.change, done) {
+  } else if @is_refused_as_too_late(request.change, done) {
     @telling(:ended(request.change, :too_late))
   } else {
     @telling(:ended(request.change, :refused(reason)))
@@ -120,7 +120,7 @@ spec fn Books.after_refusal(self, request: Request, reason: Text, done: Quantity
 
 // A cut can only lower an order that's still open, and leaves the changes that are under way alone.
 spec fn Books.after_cut(self, report: Report, total: Quantity, reason: Text) -> Books {
-  if @is_over() {
+  if @has_ended() {
     self
   } else if total < @confirmed.quantity {
     Books { ..self, confirmed: Confirmed { ..@confirmed, quantity: total } }.telling(
@@ -135,7 +135,7 @@ spec fn Books.after_cut(self, report: Report, total: Quantity, reason: Text) -> 
 
 // A stop ends an order that's still open, and then each change that's under way, oldest first.
 pub spec fn Books.after_stop(self, reason: Text, done: Quantity) -> Books {
-  if @is_over() { return self }
+  if @has_ended() { return self }
   books = Books {
     ..self,
     confirmed: Confirmed { ..@confirmed, is_stopped: true },
@@ -185,7 +185,7 @@ pub spec fn Books.at_rest(self, done: Quantity, has_gap: Bool) -> Books {
   }
 }
 
-spec fn Books.is_over(self) -> Bool { @confirmed.is_canceled or @confirmed.is_stopped }
+spec fn Books.has_ended(self) -> Bool { @confirmed.is_canceled or @confirmed.is_stopped }
 
 spec fn Books.is_resizing(self) -> Bool { @unanswered.any(request => request.change is :resize(_)) }
 
@@ -201,7 +201,7 @@ spec fn Books.is_too_late_to_send(self, change: Change, done: Quantity) -> Bool 
 }
 
 // Whether the work has passed a new total, or has left nothing but overs to cancel.
-spec fn Books.has_overtaken(self, change: Change, done: Quantity) -> Bool {
+spec fn Books.is_refused_as_too_late(self, change: Change, done: Quantity) -> Bool {
   match change {
     :resize(total) => total < done
     :cancel => @confirmed.quantity <= done

@@ -27,7 +27,7 @@ spec fn acceptances_stand(before: Confirmed, now: Amendments, events: [Event]) -
 }
 
 // A cancellation has gone back to being unsent.
-spec fn is_second_try(before: Amendments, now: Amendments) -> Bool {
+spec fn has_requeued_cancellation(before: Amendments, now: Amendments) -> Bool {
   before.is_canceling() and before.unsent is none and now.is_second_try
 }
 
@@ -37,11 +37,10 @@ spec fn is_dropped(now: Amendments) -> Bool { now.confirmed.is_stopped and now.u
 // No change has been added, and a cancellation that named an old version hasn't been given up.
 spec fn changes_stand(before: Amendments, now: Amendments) -> Bool {
   now.unanswered.all(request => before.unanswered.has(request))
-    and (now.unsent == before.unsent or is_second_try(before, now) or is_dropped(now))
+    and (now.unsent == before.unsent or has_requeued_cancellation(before, now) or is_dropped(now))
     and (before.unsent is not none
       or not names_old_version(before)
-      or now.confirmed.is_canceled
-      or now.confirmed.is_stopped
+      or promises.has_ended(now.confirmed)
       or now.unsent == :cancel
       or names_old_version(now))
 }

@@ -4,14 +4,15 @@ part of amend
 
 // An order that has ended has nothing left to accept.
 spec fn is_orderly(now: Books) -> Bool {
-  if now.confirmed.is_canceled or now.confirmed.is_stopped {
-    now.unanswered.is_empty()
-  } else {
-    true
-  }
+  not promises.has_ended(now.confirmed) or now.unanswered.is_empty()
 }
 
-spec fn keeps_promises(before: Confirmed, asked: [Request], reports: [News], now: Books) -> Bool {
+spec fn cuts_and_stops_stand(
+  before: Confirmed,
+  asked: [Request],
+  reports: [News],
+  now: Books,
+) -> Bool {
   is_orderly(now)
     and now.unanswered.all(request => asked.has(request))
     and promises.is_agreed_or_cut(before, now.confirmed, asked, reports)
@@ -29,7 +30,7 @@ proof fn cuts_and_stops_last(
 
   spec now = start.books([]).after_reports(sequence, counted, premature)
   claim promises.is_on_record(now.confirmed, now.agreed, sequence)
-  claim keeps_promises(start.confirmed, start.unanswered, sequence[counted..], now)
+  claim cuts_and_stops_stand(start.confirmed, start.unanswered, sequence[counted..], now)
   claim if promises.only_cuts_or_stops(sequence[counted..]) {
     now.confirmed.quantity <= start.confirmed.quantity
       and overrun_in(now.events) == 0
@@ -43,7 +44,7 @@ proof fn cuts_and_stops_last(
     so_far = start.books([]).after_reports(earlier, counted, premature)
     cuts_and_stops_last(start, earlier, counted, premature)
     stays_on_record(so_far, report, earlier, premature.has(number))
-    keeps_promises_after_report(
+    cuts_and_stops_after_report(
       start.confirmed,
       start.unanswered,
       earlier[counted..],
@@ -63,7 +64,7 @@ proof fn stays_on_record(now: Books, report: Report, earlier: [News], is_prematu
   claim promises.is_on_record(next.confirmed, next.agreed, earlier + [report.news])
 }
 
-proof fn keeps_promises_after_report(
+proof fn cuts_and_stops_after_report(
   before: Confirmed,
   asked: [Request],
   reports: [News],
@@ -72,10 +73,10 @@ proof fn keeps_promises_after_report(
   earlier: [News],
   is_premature: Bool,
 ) {
-  require keeps_promises(before, asked, reports, now)
+  require cuts_and_stops_stand(before, asked, reports, now)
 
   spec next = now.after_report(report, earlier, is_premature)
-  claim keeps_promises(before, asked, reports + [report.news], next)
+  claim cuts_and_stops_stand(before, asked, reports + [report.news], next)
 }
 
 proof fn only_lowers(now: Books, report: Report, earlier: [News], is_premature: Bool) {

@@ -11,9 +11,7 @@ spec fn still_insists(asked: [Request], reports: [News], now: Books) -> Bool {
 }
 
 spec fn is_past_first_try(now: Books) -> Bool {
-  if now.confirmed.is_canceled or now.confirmed.is_stopped {
-    return now.unanswered.is_empty() and now.unsent is none
-  }
+  if promises.has_ended(now.confirmed) { return now.unanswered.is_empty() and now.unsent is none }
 
   now.unsent == :cancel and now.unanswered.all(request => request.change is :resize(_))
 }
@@ -25,8 +23,7 @@ spec fn is_first_try(asked: [Request], reports: [News], now: Books) -> Bool {
     and cancellation.change is :cancel
     and cancellation.based_on < resize.id < cancellation.id
     and now.unsent is none
-    and not now.confirmed.is_canceled
-    and not now.confirmed.is_stopped
+    and not promises.has_ended(now.confirmed)
     and (now.unanswered == asked
       or (now.unanswered == [cancellation]
         and (cancellation.based_on < now.confirmed.version

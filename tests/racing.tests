@@ -1,5 +1,5 @@
 // Races an Order against a performer, over links that lose, repeat and reorder messages. The
-// performer keeps its own books, and shares no code with the package.
+// performer keeps its own records, and shares no code with the package.
 
 import amend { Change, Confirmed, Event, News, Order, Report, Request }
 import json
@@ -35,11 +35,11 @@ type Performer {
   answers: Map<Int, News> = Map(),
   reports: List<Report> = [],
   // How things stood after each report.
-  books: List<Books> = [],
+  snapshots: List<Snapshot> = [],
 }
 
 data Batch { report: Int, amount: Int }
-data Books { confirmed: Confirmed, done: Int, left: Int, short: Int }
+data Snapshot { confirmed: Confirmed, done: Int, left: Int, short: Int }
 
 fn Performer.done(self) -> Int { @batches.sum(batch => batch.amount) }
 
@@ -67,7 +67,7 @@ fn Performer.report(edit self, news: News) {
     is_stopped: @is_stopped,
   }
 
-  @books.push(Books { confirmed, done: @done(), left: @left(), short: @short() })
+  @snapshots.push(Snapshot { confirmed, done: @done(), left: @left(), short: @short() })
 }
 
 fn Performer.work(edit self, wanted: Int) {
@@ -236,7 +236,8 @@ fn Race.handle(edit self, events: [Event]) {
       }
       :stopped(shortfall, _) => {
         expect not @is_told_of_stop
-        expect shortfall == @performer.books.first_where(books => books.confirmed.is_stopped)?.short
+        expect shortfall
+          == @performer.snapshots.first_where(then => then.confirmed.is_stopped)?.short
         @is_told_of_stop = true
       }
       :missing(number) => expect number == @order.next_report()
@@ -247,20 +248,20 @@ fn Race.handle(edit self, events: [Event]) {
 
 fn Race.check_figures(edit self) {
   figures = @order.figures()
-  books = @performer.books[@order.next_report() - 2]
-  expect Books {
+  snapshot = @performer.snapshots[@order.next_report() - 2]
+  expect Snapshot {
     confirmed: @order.confirmed(),
     done: figures.done,
     left: figures.remaining,
     short: figures.shortfall,
-  } == books
+  } == snapshot
 
   next = @order.next_report()
   expect @order.held_up_by() == if @highest_heard > next { next } else { none }
 
   expect figures.done + figures.possible == figures.maximum
-  expect @told_quantity == books.confirmed.quantity
-  expect @is_told_of_stop == books.confirmed.is_stopped
+  expect @told_quantity == snapshot.confirmed.quantity
+  expect @is_told_of_stop == snapshot.confirmed.is_stopped
   if @is_told_of_stop { expect @open.is_empty() }
 
   expect figures.maximum <= @promised
