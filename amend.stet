@@ -4,6 +4,7 @@ pub module
 
 must not panic
 
+part core/saving/order
 part proofs/between_reports, proofs/cuts_and_stops, proofs/insisting, proofs/overs, proofs/two_tries
 
 import json { Json }
@@ -69,42 +70,6 @@ pub type Order { amendments: Amendments, inbox: Inbox, tally: Tally }
           @tally.done,
         ))
   }
-
-// An order can outlast the program that tracks it.
-pub Order is Json
-
-// An order as it's saved. Reading one tests each part's claims, but not how the parts fit together.
-data Saved { amendments: Amendments, inbox: Inbox, tally: Tally }
-
-pub Order is StandIn {
-  rejection = "must agree with its own reports and requests"
-
-  fn stand_in(self) -> Saved {
-    Saved { amendments: @amendments, inbox: @inbox, tally: @tally }
-  }
-
-  fn from_stand_in(take saved: Saved) -> Order? {
-    Saved { amendments, inbox: saved_inbox, tally } = take saved
-
-    // Earlier versions of this package didn't save which answers were premature.
-    var inbox = saved_inbox
-    inbox.mark_premature(amendments.requests_made())
-
-    if tally != Tally.of(inbox.taken) { return none }
-    if inbox.held.has(inbox.next_number()) { return none }
-
-    version = amendments.confirmed.version
-    if version > 0 and not inbox.taken.has(:accepted(version)) { return none }
-    if not amendments.fits_cuts_and_stops(inbox.taken) { return none }
-    if not amendments.is_at_rest(tally.done, inbox.has_gap()) { return none }
-    Order { amendments, inbox, tally }
-  }
-}
-
-// The checks above refuse no order that could have been saved.
-pub proof fn every_order_reads_back(order: Order) {
-  claim if Order.from_stand_in(order.stand_in()) returns restored { identical(restored, order) }
-}
 
 pub Order is Equal
 

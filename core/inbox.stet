@@ -1,5 +1,7 @@
 // Turns reports that arrive late, twice or out of order into the sequence that the performer wrote.
 
+part saving/inbox
+
 import json { Json }
 import ./messages { News, Report, ReportNumber }
 import ./promises { answers }
@@ -15,8 +17,6 @@ pub type Inbox {
 }
   claim every number, _ in @held { number > @taken.size }
   claim every number in @premature { number <= @taken.size or @held.has(number) }
-
-pub Inbox is Json { omits_defaults = true }
 
 pub Inbox is Equal
 
@@ -45,17 +45,6 @@ pub fn Inbox.add(edit self, report: Report, requests_made: Size) -> Bool fails C
   @held[report.number] = report.news
   if is_premature(report.news, requests_made) { @premature.add(report.number) }
   true
-}
-
-// Marks each waiting answer to a request that hasn't been made, as `add` would have.
-pub fn Inbox.mark_premature(edit self, requests_made: Size) {
-  claim identical(@taken, old @taken) and identical(@held, old @held)
-  claim @has_marked(requests_made)
-  claim if (old self).has_marked(requests_made) { identical(self, old self) }
-
-  for number, news in @held {
-    if is_premature(news, requests_made) { @premature.add(number) }
-  }
 }
 
 fn is_premature(news: News, requests_made: Size) -> Bool {
