@@ -8,7 +8,7 @@ part core/saving/order
 part proofs/between_reports, proofs/cuts_and_stops, proofs/insisting, proofs/overs, proofs/two_tries
 
 import json { Json }
-import ./core/amendments { Amendments }
+import ./core/amendments { Amendments, SavedAmendments }
 import ./core/events as told
 import ./core/inbox { Inbox }
 import ./core/messages
@@ -306,9 +306,20 @@ pub fn Order.receive(edit self, report: Report) -> List<Event> fails Conflict {
   }
 
   // What's agreed changes only by an acceptance, and the caller is told the truth about it.
-  spec before = (old self).as_agreed()
-  claim promises.is_agreed(before, @as_agreed(), start.unanswered, @inbox.taken[counted..])
-  claim if succeeds { promises.tells_of_acceptances(before, @as_agreed(), result) }
+  spec before = promises.as_agreed(start.confirmed, start.agreed)
+  claim promises.is_agreed(
+    before,
+    promises.as_agreed(@confirmed(), @amendments.agreed),
+    start.unanswered,
+    @inbox.taken[counted..],
+  )
+  claim if succeeds {
+    promises.tells_of_acceptances(
+      before,
+      promises.as_agreed(@confirmed(), @amendments.agreed),
+      result,
+    )
+  }
 
   // Only a cut or a stop changes anything else that's confirmed, and the caller hears of that too.
   claim promises.is_agreed_or_cut(
@@ -432,8 +443,13 @@ fn apply_ready(edit amendments: Amendments, edit inbox: Inbox, edit tally: Tally
   claim tally.done >= old tally.done or promises.has_correction(inbox.taken[counted..])
   claim amendments.maximum(tally.done) <= start.maximum(old tally.done) + overrun_in(result)
 
-  spec before = start.as_agreed()
-  claim promises.is_agreed(before, amendments.as_agreed(), start.unanswered, inbox.taken[counted..])
+  spec before = promises.as_agreed(start.confirmed, start.agreed)
+  claim promises.is_agreed(
+    before,
+    promises.as_agreed(amendments.confirmed, amendments.agreed),
+    start.unanswered,
+    inbox.taken[counted..],
+  )
   claim acceptances_stand(before, amendments, result)
   claim promises.has_correction(inbox.taken[counted..])
     or lateness_stands(amendments, tally.done, result)
@@ -461,7 +477,7 @@ fn apply_ready(edit amendments: Amendments, edit inbox: Inbox, edit tally: Tally
 
     invariant promises.is_agreed(
       before,
-      amendments.as_agreed(),
+      promises.as_agreed(amendments.confirmed, amendments.agreed),
       start.unanswered,
       inbox.taken[counted..],
     )
@@ -483,7 +499,7 @@ fn apply_ready(edit amendments: Amendments, edit inbox: Inbox, edit tally: Tally
     is_premature = inbox.premature.has(next.number)
 
     // These steps save long searches, which each importer would have to repeat.
-    spec so_far = amendments.as_agreed()
+    spec so_far = promises.as_agreed(amendments.confirmed, amendments.agreed)
     prove start.books([]).after_reports(inbox.taken, counted, inbox.premature)
       == amendments.books(events).after_report(next, earlier, is_premature)
     apply(next, is_premature, proof_only(earlier), edit amendments, edit tally, edit events)
@@ -491,7 +507,7 @@ fn apply_ready(edit amendments: Amendments, edit inbox: Inbox, edit tally: Tally
     proof agreement_lasts(
       before,
       so_far,
-      amendments.as_agreed(),
+      promises.as_agreed(amendments.confirmed, amendments.agreed),
       start.unanswered,
       earlier[counted..],
       next.news,
@@ -519,7 +535,8 @@ fn apply(
   // Nothing changes what's agreed but the acceptance of an unanswered request, which always
   // does unless it was premature.
   spec before = old amendments
-  claim amendments.as_agreed() == before.as_agreed()
+  claim promises.as_agreed(amendments.confirmed, amendments.agreed)
+      == promises.as_agreed(before.confirmed, before.agreed)
     or before.unanswered.any(request => report.news == :accepted(request.id))
   claim every request in before.unanswered {
     if report.news == :accepted(request.id) and not is_premature {
@@ -532,8 +549,7 @@ fn apply(
 
   claim every request in before.unanswered {
     if report.news == :accepted(request.id) and not is_premature {
-      amendments.agreed_total()
-        == if request.change is :resize(total) { total } else { before.agreed_total() }
+      amendments.agreed == if request.change is :resize(total) { total } else { before.agreed }
     }
   }
 
@@ -605,10 +621,8 @@ spec fn Order.books(self, events: [Event]) -> Books {
   }
 }
 
-spec fn Order.as_agreed(self) -> Confirmed { promises.as_agreed(@confirmed(), @amendments.agreed) }
-
 // The quantity that was placed, or the last resize that was accepted.
-pub spec fn Order.agreed_total(self) -> Int { @as_agreed().quantity }
+pub spec fn Order.agreed_total(self) -> Int { @amendments.agreed }
 
 pub spec fn Order.has_ended(self) -> Bool { promises.has_ended(@confirmed()) }
 

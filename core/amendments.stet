@@ -6,7 +6,6 @@ import bytes { Bytes }
 import json { Json }
 import ./events { Event, Flaw, Outcome }
 import ./messages { Change, News, Quantity, Request, RequestId, Version }
-import ./promises
 import ./rulebook { Books }
 
 // The order as the performer last confirmed, cut or stopped it.
@@ -21,7 +20,7 @@ pub data Confirmed {
 
 pub type Amendments {
   pub readonly confirmed: Confirmed,
-  // Oldest first. There can be a resize, a cancellation, or a resize and then a cancellation.
+  // Oldest first.
   pub readonly unanswered: List<Request>,
   // The latest change, while it waits for an earlier one to be answered.
   pub readonly unsent: Change?,
@@ -29,53 +28,33 @@ pub type Amendments {
   pub readonly is_second_try: Bool = false,
   // An entry for each request that's been sent, to check a repeated answer against.
   was_accepted: List<Bool>,
-  // The agreed total, from the first cut on. Until then, that's the confirmed quantity.
-  pub readonly agreed: Quantity?,
+  // The agreed total: the quantity that was placed, or the last resize that was accepted.
+  pub readonly agreed: Quantity,
   // How many overs the performer may make, beyond whatever quantity is confirmed.
   pub readonly allowance: Quantity = 0,
 }
-  claim @confirmed.quantity <= (@agreed else @confirmed.quantity)
-  claim @unanswered.size <= 2
-  claim if @unanswered.size == 2 {
-    @unanswered[0].change is :resize(_)
-      and @unanswered[1].change is :cancel
-      and @unanswered[0].id < @unanswered[1].id
-  }
-
-  claim if @confirmed.is_canceled { @unanswered.is_empty() }
-  claim if @confirmed.is_stopped { @unanswered.is_empty() and not @confirmed.is_canceled }
-  claim every request in @unanswered { @confirmed.version < request.id <= @was_accepted.size }
-  claim @confirmed.version <= @was_accepted.size
-
-  // The confirmed version is the last request that was accepted, and only a request can cancel.
-  claim if @confirmed.version == 0 {
-    not @confirmed.is_canceled
-  } else {
-    @was_accepted[@confirmed.version - 1]
-  }
-  claim every at in @confirmed.version..@was_accepted.size { not @was_accepted[at] }
-
-  // The version can't move while a resize is on its way. So only a cancellation that crossed a
-  // resize's acceptance can name an older one.
-  claim every request in @unanswered {
-    request.based_on == @confirmed.version
-      or (request.based_on < @confirmed.version
-        and request.change is :cancel
-        and @unanswered.size == 1)
-  }
-
-  // A second try follows a refused request that was made after any that's still unanswered.
+  claim @confirmed.quantity <= @agreed
+  claim are_in_order(@unanswered)
+  claim has_clean_end(@confirmed, @unanswered)
+  claim are_newer(@unanswered, @confirmed, @was_accepted)
+  claim is_last_accepted(@confirmed, @was_accepted)
+  claim are_based_on(@unanswered, @confirmed)
   claim if @is_second_try {
-    @unsent == :cancel and every request in @unanswered {
-      request.change is :resize(_) and request.id < @was_accepted.size
-    }
+    @unsent == :cancel and are_earlier_resizes(@unanswered, @was_accepted)
   }
 
 pub Amendments is Equal
 
 pub fn Amendments.new(quantity: Quantity, allowance: Quantity) -> Amendments {
   confirmed = Confirmed { version: 0, quantity }
-  Amendments { confirmed, unanswered: [], unsent: none, was_accepted: [], agreed: none, allowance }
+  Amendments {
+    confirmed,
+    unanswered: [],
+    unsent: none,
+    was_accepted: [],
+    agreed: quantity,
+    allowance,
+  }
 }
 
 fn Amendments.has_ended(self) -> Bool { @confirmed.is_canceled or @confirmed.is_stopped }
@@ -95,12 +74,9 @@ fn Amendments.with_overs(self, quantity: Quantity) -> Quantity {
   quantity.saturating_add(@allowance)
 }
 
-// The quantity that was placed, or the last resize that was accepted.
-pub fn Amendments.agreed_total(self) -> Quantity { @agreed else @confirmed.quantity }
-
 // How much of the agreed total the performer won't do.
 pub fn Amendments.shortfall(self, done: Quantity) -> Quantity {
-  if @confirmed.is_canceled { 0 } else { max(@agreed_total() - @total_without_overs(done), 0) }
+  if @confirmed.is_canceled { 0 } else { max(@agreed - @total_without_overs(done), 0) }
 }
 
 // The largest total that the order could come to, with its overs. The unsent change counts too,
@@ -138,8 +114,8 @@ pub fn Amendments.is_canceling(self) -> Bool {
   @unanswered.any(request => request.change is :cancel)
 }
 
-// Makes a change the unsent one. But one that would end without being sent, such as a late shrink,
-// would do nothing in a cancellation's place, so it only ends.
+// Makes a change the unsent one. But one that's already too late would do nothing in a
+// cancellation's place, so it only ends.
 pub fn Amendments.queue(
   edit self,
   change: Change,
@@ -147,8 +123,8 @@ pub fn Amendments.queue(
   has_gap: Bool,
   edit events: List<Event>,
 ) {
-  if @unsent == :cancel and @outcome_without_sending(change, done, has_gap) is some(outcome) {
-    events.push(:ended(change, outcome))
+  if @unsent == :cancel and @is_too_late_to_send(change, done, has_gap) {
+    events.push(:ended(change, :too_late))
     return
   }
 
@@ -205,15 +181,17 @@ fn Amendments.outcome_without_sending(
     return if change is :cancel { :unneeded } else { :too_late }
   }
 
-  // A missing report may be a correction, so while there's a gap the performer has to judge.
-  if not has_gap and @is_too_late_to_send(change, done) { return :too_late }
+  if @is_too_late_to_send(change, done, has_gap) { return :too_late }
   if @unanswered.is_empty() and change == :resize(@confirmed.quantity) { return :unneeded }
   none
 }
 
 // Whether an unsent change could no longer make a difference. A cancellation still could while any
 // overs are left, and also after an overrun, since that performer may not stop by itself.
-fn Amendments.is_too_late_to_send(self, change: Change, done: Quantity) -> Bool {
+fn Amendments.is_too_late_to_send(self, change: Change, done: Quantity, has_gap: Bool) -> Bool {
+  // A missing report may be a correction, so while there's a gap the performer has to judge.
+  if has_gap { return false }
+
   match change {
     :resize(total) => total < done
     :cancel =>
@@ -252,7 +230,7 @@ pub fn Amendments.accept(edit self, id: RequestId, done: Quantity, edit events: 
   match request.change {
     :resize(total) => {
       @confirmed.quantity = total
-      if @agreed is not none { @agreed = total }
+      @agreed = total
       outcome: Outcome = if done > total { :overshot(done - total) } else { :accepted }
       events.push(:ended(request.change, outcome))
     }
@@ -292,9 +270,6 @@ pub fn Amendments.refuse(
 
 pub fn Amendments.cut(edit self, total: Quantity, reason: Str, edit events: List<Event>)
     fails Flaw {
-  // Even a cut that changes nothing sets this, so that the reports show whether a save has lost it.
-  @agreed = @agreed_total()
-
   if @has_ended() or total == @confirmed.quantity { return }
   if total > @confirmed.quantity { fail :raises_order }
   events.push(:cut(@confirmed.quantity, total, reason))
@@ -338,14 +313,60 @@ fn Amendments.close(edit self, id: RequestId, is_accepted: Bool) -> Request? fai
   none
 }
 
+// The claims are written in these terms.
+
+// There can be a resize, a cancellation, or a resize and then a cancellation.
+spec fn are_in_order(unanswered: [Request]) -> Bool {
+  unanswered.size < 2
+    or (unanswered.size == 2
+      and unanswered[0].change is :resize(_)
+      and unanswered[1].change is :cancel
+      and unanswered[0].id < unanswered[1].id)
+}
+
+// An order ends in just one way, and that leaves no request unanswered.
+spec fn has_clean_end(confirmed: Confirmed, unanswered: [Request]) -> Bool {
+  if confirmed.is_stopped { return unanswered.is_empty() and not confirmed.is_canceled }
+  unanswered.is_empty() or not confirmed.is_canceled
+}
+
+// Each has been sent, and is newer than the confirmed version.
+spec fn are_newer(unanswered: [Request], confirmed: Confirmed, was_accepted: [Bool]) -> Bool {
+  every request in unanswered { confirmed.version < request.id <= was_accepted.size }
+}
+
+// The confirmed version is the last request that was accepted, and only a request can cancel.
+spec fn is_last_accepted(confirmed: Confirmed, was_accepted: [Bool]) -> Bool {
+  version = confirmed.version
+  version <= was_accepted.size
+    and (if version == 0 { not confirmed.is_canceled } else { was_accepted[version - 1] })
+    and every at in version..was_accepted.size { not was_accepted[at] }
+}
+
+// The version can't move while a resize is on its way. So only a cancellation that crossed a
+// resize's acceptance can name an older one.
+spec fn are_based_on(unanswered: [Request], confirmed: Confirmed) -> Bool {
+  every request in unanswered {
+    request.based_on == confirmed.version
+      or (request.based_on < confirmed.version
+        and request.change is :cancel
+        and unanswered.size == 1)
+  }
+}
+
+// A second try follows a refused request that was made after any that's still unanswered.
+spec fn are_earlier_resizes(unanswered: [Request], was_accepted: [Bool]) -> Bool {
+  every request in unanswered {
+    request.change is :resize(_) and request.id < was_accepted.size
+  }
+}
+
 // How many times a change is unsent, unanswered, or ended by one of the events.
 pub spec fn Amendments.accounts_for(self, change: Change, events: [Event]) -> Int {
   (if @unsent == change { 1 } else { 0 })
     + @unanswered.count(request => request.change == change)
     + events.count(event => event is :ended(ended, _) and ended == change)
 }
-
-pub spec fn Amendments.as_agreed(self) -> Confirmed { promises.as_agreed(@confirmed, @agreed) }
 
 pub spec fn Amendments.books(self, events: [Event]) -> Books {
   Books {

@@ -8,8 +8,8 @@ import ./messages { Change, News, Quantity, Request }
 pub spec fn has_ended(order: Confirmed) -> Bool { order.is_canceled or order.is_stopped }
 
 // The order as the customer and the performer agreed it, without any cut or stop.
-pub spec fn as_agreed(now: Confirmed, agreed: Quantity?) -> Confirmed {
-  Confirmed { ..now, quantity: agreed else now.quantity, is_stopped: false }
+pub spec fn as_agreed(now: Confirmed, agreed: Quantity) -> Confirmed {
+  Confirmed { ..now, quantity: agreed, is_stopped: false }
 }
 
 // Each difference from what was agreed before was asked for, and accepted by one of the reports.
@@ -32,11 +32,10 @@ pub spec fn is_agreed(
 }
 
 // The order is stopped just if a stop came before any cancellation, and is below the agreed total
-// only by a cut to its quantity. That total is kept apart from the first cut on.
-pub spec fn is_on_record(now: Confirmed, agreed: Quantity?, reports: [News]) -> Bool {
+// only by a cut to its quantity.
+pub spec fn is_on_record(now: Confirmed, agreed: Quantity, reports: [News]) -> Bool {
   now.is_stopped == (reports.any(news => news is :stopped(_)) and not now.is_canceled)
-    and (agreed is not none) == reports.any(news => news is :cut(_, _))
-    and (agreed is none or agreed == now.quantity or has_cut_to(now.quantity, reports))
+    and (agreed == now.quantity or has_cut_to(now.quantity, reports))
 }
 
 pub spec fn has_cut_to(quantity: Int, reports: [News]) -> Bool {

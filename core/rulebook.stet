@@ -13,7 +13,7 @@ pub spec data Books {
   unsent: Change?,
   is_second_try: Bool,
   was_accepted: List<Bool>,
-  agreed: Quantity?,
+  agreed: Quantity,
   allowance: Quantity,
   events: List<Event>,
 }
@@ -58,7 +58,7 @@ pub spec fn Books.after_report(self, report: Report, earlier: [News], is_prematu
       some(request) => @closing(request).after_refusal(request, reason, work_in(earlier))
       none => @after_stray_answer(report, id, is_accepted: false)
     }
-    :cut(total, reason) => @noting_cut().after_cut(report, total, reason)
+    :cut(total, reason) => @after_cut(report, total, reason)
     :stopped(reason) => @after_stop(reason, work_in(earlier))
   }
 }
@@ -90,8 +90,7 @@ spec fn Books.after_acceptance(self, request: Request, done: Quantity) -> Books 
     :resize(total) => {
       confirmed = Confirmed { ..@confirmed, version: request.id, quantity: total }
       outcome: Outcome = if done > total { :overshot(done - total) } else { :accepted }
-      agreed: Quantity? = if @agreed is none { none } else { total }
-      Books { ..books, confirmed, agreed }.telling(:ended(request.change, outcome))
+      Books { ..books, confirmed, agreed: total }.telling(:ended(request.change, outcome))
     }
     :cancel => Books {
       ..books,
@@ -143,7 +142,7 @@ pub spec fn Books.after_stop(self, reason: Text, done: Quantity) -> Books {
     unsent: none,
     is_second_try: false,
     events: @events
-      + [:stopped(max((@agreed else @confirmed.quantity) - done, 0), reason)]
+      + [:stopped(max(@agreed - done, 0), reason)]
       + @unanswered.map(request => Event.ended(request.change, :too_late)),
   }
 
@@ -228,10 +227,6 @@ spec fn Books.closing(self, request: Request) -> Books {
 spec fn Books.noting_acceptance(self, id: RequestId) -> Books {
   if id > @was_accepted.size { return self }
   Books { ..self, was_accepted: @was_accepted.with_item_at(id - 1, true) }
-}
-
-spec fn Books.noting_cut(self) -> Books {
-  if @agreed is none { Books { ..self, agreed: @confirmed.quantity } } else { self }
 }
 
 spec fn Books.telling(self, event: Event) -> Books { Books { ..self, events: @events + [event] } }

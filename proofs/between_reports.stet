@@ -20,7 +20,7 @@ proof fn agreement_lasts(
 
 // After a resize is accepted, no other is unanswered.
 spec fn acceptances_stand(before: Confirmed, now: Amendments, events: [Event]) -> Bool {
-  promises.tells_of_acceptances(before, now.as_agreed(), events)
+  promises.tells_of_acceptances(before, promises.as_agreed(now.confirmed, now.agreed), events)
     and (now.confirmed.is_canceled or not before.is_canceled)
     and (now.unanswered.all(request => request.change is :cancel)
       or events.all(event => promises.accepted_total(event) is none))

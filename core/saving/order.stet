@@ -6,18 +6,18 @@ part of amend
 pub Order is Json
 
 // An order as it's saved. Reading one tests each part's claims, but not how the parts fit together.
-data Saved { amendments: Amendments, inbox: Inbox, tally: Tally }
+data Saved { amendments: SavedAmendments, inbox: Inbox, tally: Tally }
 
 pub Order is StandIn {
   rejection = "must agree with its own reports and requests"
 
   fn stand_in(self) -> Saved {
-    Saved { amendments: @amendments, inbox: @inbox, tally: @tally }
+    Saved { amendments: @amendments.to_saved(@inbox.taken), inbox: @inbox, tally: @tally }
   }
 
   fn from_stand_in(take saved: Saved) -> Order? {
-    Saved { amendments, inbox: saved_inbox, tally } = take saved
-
+    Saved { amendments: saved_amendments, inbox: saved_inbox, tally } = take saved
+    amendments = try Amendments.from_saved(saved_amendments, saved_inbox.taken)
     var inbox = saved_inbox
     inbox.mark_premature(amendments.requests_made())
 
@@ -26,7 +26,6 @@ pub Order is StandIn {
 
     version = amendments.confirmed.version
     if version > 0 and not inbox.taken.has(:accepted(version)) { return none }
-    if not amendments.fits_cuts_and_stops(inbox.taken) { return none }
     if not amendments.is_at_rest(tally.done, inbox.has_gap()) { return none }
     Order { amendments, inbox, tally }
   }
