@@ -6,7 +6,12 @@ pub module
 must not panic
 
 part claims, core/saving/order
-part proofs/between_reports, proofs/cuts_and_stops, proofs/insisting, proofs/overs, proofs/two_tries
+part proofs/stages
+part proofs/agreement
+part proofs/changes
+part proofs/cuts_and_stops
+part proofs/second_tries
+part proofs/work
 
 import json { Json }
 import ./core/amendments { Amendments, SavedAmendments }
@@ -179,22 +184,17 @@ pub fn Order.receive(edit self, report: Report) -> List<Event> fails Conflict {
 
   if not @inbox.add(report, @amendments.requests_made()) { return [] }
   var events = apply_ready(edit @amendments, edit @inbox, edit @tally)
-
-  spec counted = old @inbox.taken.size
-  proof insistence_lasts(old @amendments, @inbox.taken, counted, @inbox.premature)
-  proof reports_add_no_tries(old @amendments, @inbox.taken, counted, @inbox.premature)
-  proof cuts_and_stops_last(old @amendments, @inbox.taken, counted, @inbox.premature)
-  proof overruns_add_up(old @amendments, @inbox.taken, counted, @inbox.premature)
-
-  // This saves a long search for the proof of the maximum.
-  proof rest_adds_no_overrun(
-    @amendments.books(events),
-    @inbox.next_number(),
-    @tally.done,
-    @inbox.has_gap(),
-  )
   if @inbox.has_gap() { events.push(:missing(@inbox.next_number())) }
   @amendments.advance(@tally.done, @inbox.has_gap(), edit events)
+
+  // The first step restores the order's own claims, which the second needs.
+  proof stages_keep_promises(
+    (old self).books([]),
+    @inbox.taken,
+    old @inbox.taken.size,
+    @inbox.premature,
+  )
+  proof receive_keeps_promises(old self, self, report, events)
   events
 }
 
@@ -209,88 +209,27 @@ fn apply_ready(edit amendments: Amendments, edit inbox: Inbox, edit tally: Tally
   claim inbox.taken.starts_with(old inbox.taken) and not inbox.held.has(inbox.next_number())
   claim identical(inbox.premature, old inbox.premature)
   claim every number: ReportNumber { inbox.heard(number) == (old inbox).heard(number) }
-  claim if (old inbox).has_marked(amendments.requests_made()) {
-    inbox.has_marked(amendments.requests_made())
-  }
+  claim every number, news in inbox.held { (old inbox).held.get(number) == news }
 
-  spec start = old amendments
+  spec start = (old amendments).books([])
   spec counted = old inbox.taken.size
-  claim amendments.requests_made() == start.requests_made()
-  claim amendments.books(result)
-    == start.books([]).after_reports(inbox.taken, counted, inbox.premature)
+  claim amendments.books(result) == start.after_reports(inbox.taken, counted, inbox.premature)
   claim tally.matches(inbox.taken)
-  claim tally.done >= old tally.done or promises.has_correction(inbox.taken[counted..])
-  claim amendments.maximum(tally.done) <= start.maximum(old tally.done) + overrun_in(result)
-
-  spec before = promises.as_agreed(start.confirmed, start.agreed)
-  claim promises.is_agreed(
-    before,
-    promises.as_agreed(amendments.confirmed, amendments.agreed),
-    start.unanswered,
-    inbox.taken[counted..],
-  )
-  claim acceptances_stand(before, amendments, result)
-  claim promises.has_correction(inbox.taken[counted..])
-    or lateness_stands(amendments, tally.done, result)
-  claim every id: RequestId {
-    if not (old inbox).holds_answer(id) {
-      not inbox.holds_answer(id) and stays_unsettled(id, start, amendments)
-    }
-  }
-
-  claim changes_stand(start, amendments) and promises.sends_nothing(result)
-  claim every change: Change {
-    amendments.accounts_for(change, result) == start.accounts_for(change, [])
-  }
 
   var events = List<Event>()
   while inbox.take_next() is some(next) {
     decreases inbox.held.size
     invariant counted <= inbox.taken.size
-    invariant amendments.requests_made() == start.requests_made()
-    invariant amendments.books(events)
-      == start.books([]).after_reports(inbox.taken, counted, inbox.premature)
+    invariant amendments.books(events) == start.after_reports(inbox.taken, counted, inbox.premature)
     invariant tally.matches(inbox.taken)
-    invariant tally.done >= old tally.done or promises.has_correction(inbox.taken[counted..])
-    invariant amendments.maximum(tally.done) <= start.maximum(old tally.done) + overrun_in(events)
-
-    invariant promises.is_agreed(
-      before,
-      promises.as_agreed(amendments.confirmed, amendments.agreed),
-      start.unanswered,
-      inbox.taken[counted..],
-    )
-    invariant acceptances_stand(before, amendments, events)
-    invariant promises.has_correction(inbox.taken[counted..])
-      or lateness_stands(amendments, tally.done, events)
-    invariant every id: RequestId {
-      if not (old inbox).holds_answer(id) {
-        not inbox.holds_answer(id) and stays_unsettled(id, start, amendments)
-      }
-    }
-
-    invariant changes_stand(start, amendments) and promises.sends_nothing(events)
-    invariant every change: Change {
-      amendments.accounts_for(change, events) == start.accounts_for(change, [])
-    }
 
     spec earlier = inbox.taken[..next.number - 1]
     is_premature = inbox.premature.has(next.number)
 
-    // These steps save long searches, which each importer would have to repeat.
-    spec so_far = promises.as_agreed(amendments.confirmed, amendments.agreed)
-    prove start.books([]).after_reports(inbox.taken, counted, inbox.premature)
+    // This step saves a long search, which each importer would have to repeat.
+    prove start.after_reports(inbox.taken, counted, inbox.premature)
       == amendments.books(events).after_report(next, earlier, is_premature)
     apply(next, is_premature, proof_only(earlier), edit amendments, edit tally, edit events)
-    prove inbox.taken[counted..] == earlier[counted..] + [next.news]
-    proof agreement_lasts(
-      before,
-      so_far,
-      promises.as_agreed(amendments.confirmed, amendments.agreed),
-      start.unanswered,
-      earlier[counted..],
-      next.news,
-    )
   }
 
   events
@@ -310,66 +249,6 @@ fn apply(
   claim tally.matches(earlier + [report.news])
   claim amendments.books(events)
     == (old amendments).books(old events).after_report(report, earlier, is_premature)
-
-  // Nothing changes what's agreed but the acceptance of an unanswered request, which always
-  // does unless it was premature.
-  spec before = old amendments
-  claim promises.as_agreed(amendments.confirmed, amendments.agreed)
-      == promises.as_agreed(before.confirmed, before.agreed)
-    or before.unanswered.any(request => report.news == :accepted(request.id))
-  claim every request in before.unanswered {
-    if report.news == :accepted(request.id) and not is_premature {
-      amendments.confirmed == match request.change {
-        :resize(total) => Confirmed { version: request.id, quantity: total }
-        :cancel => Confirmed { ..before.confirmed, version: request.id, is_canceled: true }
-      }
-    }
-  }
-
-  claim every request in before.unanswered {
-    if report.news == :accepted(request.id) and not is_premature {
-      amendments.agreed == if request.change is :resize(total) { total } else { before.agreed }
-    }
-  }
-
-  claim every id: RequestId {
-    if is_premature or not promises.answers(report.news, id) {
-      stays_unsettled(id, before, amendments)
-    }
-  }
-
-  claim every first: Confirmed {
-    if acceptances_stand(first, before, old events) { acceptances_stand(first, amendments, events) }
-  }
-
-  claim if report.news is not :correction(_, _)
-      and lateness_stands(before, old tally.done, old events) {
-    lateness_stands(amendments, tally.done, events)
-  }
-
-  claim amendments.unsent == before.unsent
-    or has_requeued_cancellation(before, amendments)
-    or is_dropped(amendments)
-  claim every first: Amendments {
-    if changes_stand(first, before) { changes_stand(first, amendments) }
-  }
-
-  claim amendments.requests_made() == before.requests_made()
-
-  claim every request in amendments.unanswered { before.unanswered.has(request) }
-  claim every change: Change {
-    amendments.accounts_for(change, events) == before.accounts_for(change, old events)
-  }
-
-  claim events.starts_with(old events)
-  claim every event in events[(old events.size)..] { event is not :send(_) }
-
-  // An overrun is just the work beyond the order and its overs, and nothing else raises the
-  // maximum.
-  claim overrun_in(events) - overrun_in(old events)
-    == promises.rise_beyond(before.confirmed, before.allowance, old tally.done, tally.done)
-  claim amendments.maximum(tally.done) - before.maximum(old tally.done)
-    <= overrun_in(events) - overrun_in(old events)
 
   limit = amendments.total_with_overs(tally.done)
   match report.news {

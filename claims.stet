@@ -177,17 +177,24 @@ spec fn receive_sends_newest(before: Order, after: Order, events: [Event]) -> Bo
 
 // Rule 7: the caller is told, once, how each change ended.
 
+// How many times a change is unsent, unanswered, or ended by one of the events.
+spec fn accounts_for(change: Change, books: Books) -> Int {
+  (if books.unsent == change { 1 } else { 0 })
+    + books.unanswered.count(request => request.change == change)
+    + books.events.count(event => event is :ended(ended, _) and ended == change)
+}
+
 // The change is either under way or has ended, and no other is lost or ends twice.
 spec fn ask_loses_no_change(before: Order, after: Order, change: Change, events: [Event]) -> Bool {
   every other: Change {
-    after.amendments.accounts_for(other, events)
-      == before.amendments.accounts_for(other, []) + if other == change { 1 } else { 0 }
+    accounts_for(other, after.books(events))
+      == accounts_for(other, before.books([])) + if other == change { 1 } else { 0 }
   }
 }
 
 spec fn receive_loses_no_change(before: Order, after: Order, events: [Event]) -> Bool {
   every change: Change {
-    after.amendments.accounts_for(change, events) == before.amendments.accounts_for(change, [])
+    accounts_for(change, after.books(events)) == accounts_for(change, before.books([]))
   }
 }
 
@@ -241,7 +248,7 @@ spec fn receive_keeps_cancellation(before: Order, after: Order, events: [Event])
       or promises.cancellations_in(events) == 1
       or after.has_nothing_to_stop()
     some(:resize(_)) => true
-    none => if before.unanswered().any(request => request.based_on < before.confirmed().version) {
+    none => if names_old_version(before.books([])) {
       after.amendments.is_canceling() or after.has_nothing_to_stop()
     }
   }
@@ -259,6 +266,15 @@ spec fn receive_insists(before: Order, after: Order, events: [Event]) -> Bool {
 }
 
 // Rule 9: a cancellation is sent twice at most.
+
+// How many more cancellations could be sent without the caller asking for another.
+spec fn tries_left(books: Books) -> Int {
+  if books.unsent == :cancel {
+    return if books.is_second_try { 1 } else { 2 }
+  }
+
+  if books.unanswered.size == 2 or names_old_version(books) { 1 } else { 0 }
+}
 
 // A cancellation starts with two tries, and a resize adds none.
 spec fn ask_counts_tries(before: Order, after: Order, change: Change, events: [Event]) -> Bool {
@@ -330,6 +346,10 @@ spec fn tells_of_gap(order: Order, held_up_by: ReportNumber?) -> Bool {
 // The reports that had their turn in a call.
 spec fn taken_between(before: Order, after: Order) -> [News] {
   after.inbox.taken[min(before.inbox.taken.size, after.inbox.taken.size)..]
+}
+
+spec fn names_old_version(books: Books) -> Bool {
+  books.unanswered.any(request => request.based_on < books.confirmed.version)
 }
 
 // This reads the order as a caller does, so that the claims cover those calls too.

@@ -137,17 +137,6 @@ pub fn Amendments.queue(
 pub fn Amendments.advance(edit self, done: Quantity, has_gap: Bool, edit events: List<Event>) {
   claim @books(events) == (old self).books(old events).at_rest(done, has_gap)
   claim @is_at_rest(done, has_gap)
-  claim @maximum(done) <= (old self).maximum(done)
-  claim every other: Change {
-    @accounts_for(other, events) == (old self).accounts_for(other, old events)
-  }
-
-  claim events.starts_with(old events)
-  claim every event in events[(old events.size)..] {
-    if event is :send(request) {
-      request.change == old @unsent and request.based_on == @confirmed.version
-    }
-  }
 
   change = @unsent else return
   if @outcome_without_sending(change, done, has_gap) is some(outcome) {
@@ -220,10 +209,6 @@ fn Amendments.can_send(self, change: Change) -> Bool {
 
 pub fn Amendments.accept(edit self, id: RequestId, done: Quantity, edit events: List<Event>)
     fails Flaw {
-  claim every other: Change {
-    @accounts_for(other, events) == (old self).accounts_for(other, old events)
-  }
-
   request = @close(id, is_accepted: true) else return
   @was_accepted[id - 1] = true
   @confirmed.version = id
@@ -249,10 +234,6 @@ pub fn Amendments.refuse(
   done: Quantity,
   edit events: List<Event>,
 ) fails Flaw {
-  claim every other: Change {
-    @accounts_for(other, events) == (old self).accounts_for(other, old events)
-  }
-
   request = @close(id, is_accepted: false) else return
 
   // The performer may only be busy with a resize, or have accepted one and moved to a new version.
@@ -278,9 +259,6 @@ pub fn Amendments.cut(edit self, total: Quantity, reason: Str, edit events: List
 
 pub fn Amendments.stop(edit self, reason: Str, done: Quantity, edit events: List<Event>) {
   claim @books(events) == (old self).books(old events).after_stop(reason, done)
-  claim every other: Change {
-    @accounts_for(other, events) == (old self).accounts_for(other, old events)
-  }
 
   if @has_ended() { return }
 
@@ -316,7 +294,7 @@ fn Amendments.close(edit self, id: RequestId, is_accepted: Bool) -> Request? fai
 // The claims are written in these terms.
 
 // There can be a resize, a cancellation, or a resize and then a cancellation.
-spec fn are_in_order(unanswered: [Request]) -> Bool {
+pub spec fn are_in_order(unanswered: [Request]) -> Bool {
   unanswered.size < 2
     or (unanswered.size == 2
       and unanswered[0].change is :resize(_)
@@ -325,13 +303,13 @@ spec fn are_in_order(unanswered: [Request]) -> Bool {
 }
 
 // An order ends in just one way, and that leaves no request unanswered.
-spec fn has_clean_end(confirmed: Confirmed, unanswered: [Request]) -> Bool {
+pub spec fn has_clean_end(confirmed: Confirmed, unanswered: [Request]) -> Bool {
   if confirmed.is_stopped { return unanswered.is_empty() and not confirmed.is_canceled }
   unanswered.is_empty() or not confirmed.is_canceled
 }
 
 // Each has been sent, and is newer than the confirmed version.
-spec fn are_newer(unanswered: [Request], confirmed: Confirmed, was_accepted: [Bool]) -> Bool {
+pub spec fn are_newer(unanswered: [Request], confirmed: Confirmed, was_accepted: [Bool]) -> Bool {
   every request in unanswered { confirmed.version < request.id <= was_accepted.size }
 }
 
@@ -345,7 +323,7 @@ spec fn is_last_accepted(confirmed: Confirmed, was_accepted: [Bool]) -> Bool {
 
 // The version can't move while a resize is on its way. So only a cancellation that crossed a
 // resize's acceptance can name an older one.
-spec fn are_based_on(unanswered: [Request], confirmed: Confirmed) -> Bool {
+pub spec fn are_based_on(unanswered: [Request], confirmed: Confirmed) -> Bool {
   every request in unanswered {
     request.based_on == confirmed.version
       or (request.based_on < confirmed.version
@@ -355,17 +333,10 @@ spec fn are_based_on(unanswered: [Request], confirmed: Confirmed) -> Bool {
 }
 
 // A second try follows a refused request that was made after any that's still unanswered.
-spec fn are_earlier_resizes(unanswered: [Request], was_accepted: [Bool]) -> Bool {
+pub spec fn are_earlier_resizes(unanswered: [Request], was_accepted: [Bool]) -> Bool {
   every request in unanswered {
     request.change is :resize(_) and request.id < was_accepted.size
   }
-}
-
-// How many times a change is unsent, unanswered, or ended by one of the events.
-pub spec fn Amendments.accounts_for(self, change: Change, events: [Event]) -> Int {
-  (if @unsent == change { 1 } else { 0 })
-    + @unanswered.count(request => request.change == change)
-    + events.count(event => event is :ended(ended, _) and ended == change)
 }
 
 pub spec fn Amendments.books(self, events: [Event]) -> Books {

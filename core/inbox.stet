@@ -53,13 +53,6 @@ fn is_premature(news: News, requests_made: Size) -> Bool {
 
 // Returns the next report in the sequence, if it has arrived.
 pub fn Inbox.take_next(edit self) -> Report? {
-  claim every id: Int {
-    if not (old self).holds_answer(id) {
-      not @holds_answer(id)
-        and (result is not some(next) or @premature.has(next.number) or not answers(next.news, id))
-    }
-  }
-
   number = @next_number()
   news = try @held.swap_remove(number)
   @taken.push(news)
