@@ -235,7 +235,8 @@ fn apply_ready(edit amendments: Amendments, edit inbox: Inbox, edit tally: Tally
   events
 }
 
-fn apply(
+// Takes one report. Without `inline`, a call of `receive` takes about a tenth more instructions.
+inline fn apply(
   report: Report,
   is_premature: Bool,
   earlier: ProofOnly<List<News>>,

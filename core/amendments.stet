@@ -114,7 +114,7 @@ pub fn Amendments.is_canceling(self) -> Bool {
   @unanswered.any(request => request.change is :cancel)
 }
 
-// Makes a change the unsent one. But one that's already too late would do nothing in a
+// Makes a change the unsent one. But a resize that's already too late would do nothing in a
 // cancellation's place, so it only ends.
 pub fn Amendments.queue(
   edit self,
@@ -123,7 +123,7 @@ pub fn Amendments.queue(
   has_gap: Bool,
   edit events: List<Event>,
 ) {
-  if @unsent == :cancel and @is_too_late_to_send(change, done, has_gap) {
+  if @unsent == :cancel and change is :resize(_) and @is_too_late_to_send(change, done, has_gap) {
     events.push(:ended(change, :too_late))
     return
   }

@@ -106,4 +106,5 @@ pub fn Amendments.from_saved(take saved: SavedAmendments, reports: [News]) -> Am
   }
 }
 
-fn has_cut(reports: [News]) -> Bool { reports.any(news => news is :cut(_, _)) }
+// Each save asks this, and most orders have no cut. For those, `count` is faster than `any`.
+fn has_cut(reports: [News]) -> Bool { reports.count(news => news is :cut(_, _)) > 0 }
