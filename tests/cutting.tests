@@ -1,12 +1,12 @@
 // The performer lowers an order by itself.
 
-import amend { Confirmed, Figures, News, Order }
-import ./helpers { Story, placed }
+import amend { Confirmed, Figures, News }
+import ./helpers { placed }
 
 fn cut(total: Int) -> News { :cut(total, "out of paper") }
 
 test "a cut lowers the order once, and the shortfall follows the work" {
-  var story = Story { order: Order.new(1000), is_restarted: each(false, true) }
+  var story = placed(1000)
   expect story.receive(1, :progress(200)) == []
   expect story.receive(2, cut(600)) == ["cut from 1000 to 600 (out of paper)"]
   expect story.order.confirmed() == Confirmed { version: 0, quantity: 600 }
@@ -24,7 +24,7 @@ test "a cut lowers the order once, and the shortfall follows the work" {
 }
 
 test "a resize that's accepted after a cut sets the quantity, even above the cut" {
-  var story = Story { order: Order.new(1000), is_restarted: each(false, true) }
+  var story = placed(1000)
   expect story.ask(:resize(900)) == ["send request 1 on version 0: resize to 900"]
   expect story.receive(1, cut(600)) == ["cut from 1000 to 600 (out of paper)"]
   expect story.order.unanswered().map(request => request.id) == [1]
@@ -38,7 +38,7 @@ test "a resize that's accepted after a cut sets the quantity, even above the cut
 }
 
 test "unsent and later changes are judged against the lowered quantity" {
-  var story = Story { order: Order.new(1000), is_restarted: each(false, true) }
+  var story = placed(1000)
   _ = story.ask(:resize(900))
   expect story.ask(:resize(600)) == []
   expect story.receive(1, cut(600)) == ["cut from 1000 to 600 (out of paper)"]
@@ -51,7 +51,7 @@ test "unsent and later changes are judged against the lowered quantity" {
 }
 
 test "a cut below the work done leaves it counted, and a cancellation clears the shortfall" {
-  var story = Story { order: Order.new(1000), is_restarted: each(false, true) }
+  var story = placed(1000)
   _ = story.receive(1, :progress(300))
   expect story.receive(2, cut(250)) == ["cut from 1000 to 250 (out of paper)"]
   expect story.order.figures()
@@ -70,7 +70,7 @@ test "a cut below the work done leaves it counted, and a cancellation clears the
 }
 
 test "the shortfall is counted from the last resize that was accepted, over several cuts" {
-  var story = Story { order: Order.new(1000), is_restarted: each(false, true) }
+  var story = placed(1000)
   _ = story.receive(1, cut(900))
   _ = story.ask(:resize(1200))
   _ = story.receive(2, :accepted(1))
@@ -83,7 +83,7 @@ test "the shortfall is counted from the last resize that was accepted, over seve
 }
 
 test "a cut waits its turn, and can't be corrected" {
-  var story = Story { order: Order.new(1000), is_restarted: each(false, true) }
+  var story = placed(1000)
   _ = story.ask(:resize(1200))
   expect story.receive(2, cut(1100)) == ["report 1 is missing"]
   expect story.order.figures().maximum == 1200 and story.order.figures().shortfall == 0
@@ -96,7 +96,7 @@ test "a cut waits its turn, and can't be corrected" {
 }
 
 test "a cut that leaves nothing to do ends a cancellation that's waiting for its second try" {
-  var story = Story { order: Order.new(100), is_restarted: each(false, true) }
+  var story = placed(100)
   _ = story.ask(:resize(50))
   _ = story.ask(:cancel)
   _ = story.receive(1, :refused(2, "busy"))

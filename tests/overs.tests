@@ -1,7 +1,7 @@
 // The performer may make a few more than the order is for.
 
 import amend { Event, Figures, Order, Quantity, Request }
-import ./helpers { hear, placed }
+import ./helpers { Step, placed, run }
 
 test "overs count as done, and only the rise beyond the allowance is an overrun" {
   var story = placed(1000, allowance: 20)
@@ -132,31 +132,7 @@ test "any allowance goes with any quantity, however large" {
     == Figures { done: largest, remaining: 0, possible: 0, maximum: largest }
 }
 
-type Few = Int where 1 <= it <= 5
-
-type Step =
-  | resize(Few)
-  | cancel
-  | progress(Few)
-  | correct(Few, Few)
-  | accept(Few)
-  | refuse(Few)
-  | cut(Few)
-  | stop
-
-// Returns the step's events, apart from any overrun.
-fn run(edit order: Order, step: Step) -> List<Event> {
-  events = match step {
-    :resize(total) => order.ask(:resize(total))
-    :cancel => order.ask(:cancel)
-    :progress(amount) => hear(edit order, :progress(amount))
-    :correct(of, amount) => hear(edit order, :correction(of, amount))
-    :accept(id) => hear(edit order, :accepted(id))
-    :refuse(id) => hear(edit order, :refused(id, "no"))
-    :cut(total) => hear(edit order, :cut(total, "no paper"))
-    :stop => hear(edit order, :stopped("no ink"))
-  }
-
+fn without_overruns(events: [Event]) -> List<Event> {
   events.filter(event => event is not :overrun(_))
 }
 
@@ -172,15 +148,15 @@ fn gave_up_alone(order: Order, events: [Event], others: [Event]) -> Bool {
 // Little can happen after a stop, so `can_stop` keeps it out of half the runs.
 test "an allowance changes only the overruns, the maximum and when it's too late to cancel" (
   allowance: Quantity,
-  steps: List<Step>,
+  steps: List<Step<5>>,
   can_stop: Bool,
 ) {
   var plain = Order.new(4), order = Order.new(4, allowance)
   for step in steps {
     if step is :stop and not can_stop { continue }
     var next = copy order, next_plain = copy plain
-    events = run(edit next, step)
-    plain_events = run(edit next_plain, step)
+    events = without_overruns(run(edit next, step))
+    plain_events = without_overruns(run(edit next_plain, step))
     if events == plain_events {
       order = next
       plain = next_plain

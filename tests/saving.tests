@@ -1,6 +1,6 @@
-import amend { Confirmed, Event, Figures, Flaw, News, Order, Outcome, Report, Request }
+import amend { Confirmed, Conflict, Event, Figures, Flaw, Order, Outcome, Report, Request }
 import json
-import ./helpers { hear, placed, sent }
+import ./helpers { Step, placed, resumed, run }
 
 // Callers have orders on disk in this form, so a later version has to go on reading it.
 const saved = `{"amendments":{"confirmed":{"version":0,"quantity":100,"is_canceled":false},`
@@ -10,27 +10,26 @@ const saved = `{"amendments":{"confirmed":{"version":0,"quantity":100,"is_cancel
   + `"tally":{"amounts":[[1,30]],"done":30}}`
 
 test "a saved order carries on where it left off" {
-  var order = json.decode<Order>(saved)
-  expect json.encode(order) == saved
-  expect order.receive(Report { number: 1, news: :progress(30) }) == []
-  expect hear(edit order, :correction(1, 25))
-    == [:ended(:resize(90), :accepted), sent(2, based_on: 1, :resize(80))]
-  expect order.figures().done == 25
+  var story = resumed(saved)
+  expect json.encode(story.order) == saved
+  expect story.receive(1, :progress(30)) == []
+  expect story.receive(2, :correction(1, 25))
+    == ["resize to 90: accepted", "send request 2 on version 1: resize to 80"]
+  expect story.order.figures().done == 25
 }
 
 test "a premature answer is still passed over after a restart" {
-  var order = Order.new(100)
-  report = Report { number: 2, news: :accepted(1) }
-  _ = order.receive(report)
+  var story = placed(100)
+  _ = story.receive(2, :accepted(1))
 
   // An earlier version would have saved this order without the mark.
-  text = json.encode(order)
+  text = json.encode(story.order)
   expect text.contains(`"held":[[2,{"accepted":1}]],"premature":[2]}`)
-  order = json.decode<Order>(each(text, text.replace(`,"premature":[2]`, "")))
+  story.order = json.decode<Order>(each(text, text.replace(`,"premature":[2]`, "")))
 
-  _ = order.ask(:cancel)
-  order = json.decode<Order>(json.encode(order))
-  expect hear(edit order, :progress(10)) == [:unusable(report, :no_such_request)]
+  _ = story.ask(:cancel)
+  expect story.receive(1, :progress(10))
+    == ["can't use report 2: it answers a request that was never sent"]
 }
 
 test "a saved order that doesn't add up is refused" {
@@ -80,11 +79,11 @@ test "a saved order that's holding back a change for no reason is refused" {
 }
 
 test "a saved order says that a cancellation is waiting for its second try, and can't pretend to" {
-  var order = Order.new(100)
-  _ = order.ask(:resize(500))
-  _ = order.ask(:cancel)
-  _ = hear(edit order, :refused(2, "busy"))
-  text = json.encode(order)
+  var story = placed(100)
+  _ = story.ask(:resize(500))
+  _ = story.ask(:cancel)
+  _ = story.receive(1, :refused(2, "busy"))
+  text = json.encode(story.order)
   expect text.contains(`"unsent":"cancel","is_second_try":true,"was_accepted":[false,false]}`)
 
   (good, bad) = each(
@@ -99,14 +98,14 @@ test "a saved order says that a cancellation is waiting for its second try, and 
 }
 
 test "a cancellation that an earlier version ended behind a resize stays ended" {
-  var order = json.decode<Order>(
+  var story = resumed(
     `{"amendments":{"confirmed":{"version":0,"quantity":100,"is_canceled":false},`
       + `"unanswered":[{"id":1,"based_on":0,"change":{"resize":500}}],`
       + `"was_accepted":[false,false]},`
       + `"inbox":{"taken":[{"refused":[2,"busy"]}],"held":[]},"tally":{"amounts":[],"done":0}}`
   )
 
-  expect hear(edit order, :accepted(1)) == [:ended(:resize(500), :accepted)]
+  expect story.receive(2, :accepted(1)) == ["resize to 500: accepted"]
 }
 
 test "a saved order is refused if its unsent cancellation is too late, but not after an overrun" {
@@ -120,12 +119,12 @@ test "a saved order is refused if its unsent cancellation is too late, but not a
 }
 
 test "a saved order with a version that the performer never accepted is refused" {
-  var order = Order.new(100)
-  _ = order.ask(:resize(90))
-  _ = hear(edit order, :accepted(1))
-  _ = order.ask(:cancel)
-  text = json.encode(order)
-  expect json.decode<Order>(text) == order
+  var story = placed(100)
+  _ = story.ask(:resize(90))
+  _ = story.receive(1, :accepted(1))
+  _ = story.ask(:cancel)
+  text = json.encode(story.order)
+  expect json.decode<Order>(text) == story.order
 
   (good, bad) = each(
     (`{"accepted":1}`, `{"refused":[1,"no"]}`),
@@ -143,11 +142,11 @@ test "a saved order that's canceled without a request is refused" {
 }
 
 test "a saved order that doesn't say whether it's canceled is refused" {
-  var order = Order.new(100)
-  _ = hear(edit order, :progress(30))
-  _ = order.ask(:cancel)
-  _ = hear(edit order, :accepted(1))
-  text = json.encode(order)
+  var story = placed(100)
+  _ = story.receive(1, :progress(30))
+  _ = story.ask(:cancel)
+  _ = story.receive(2, :accepted(1))
+  text = json.encode(story.order)
   restored = json.decode<Order>(text)
   expect restored.confirmed().is_canceled
   expect restored.figures() == Figures { done: 30, remaining: 0, possible: 0, maximum: 30 }
@@ -162,21 +161,21 @@ const older = `{"amendments":{"confirmed":{"version":1,"quantity":900,"is_cancel
   + `"tally":{"amounts":[[1,200]],"done":200}}`
 
 test "an order that was saved before there were allowances has none" {
-  var order = json.decode<Order>(older)
-  expect order.allowance() == 0
-  expect order.receive(Report { number: 3, news: :progress(705) }) == [:overrun(5)]
+  var story = resumed(older)
+  expect story.order.allowance() == 0
+  expect story.receive(3, :progress(705)) == ["overran by 5"]
 }
 
 test "an order that was saved before there were cuts reads with no shortfall, and can be cut" {
-  var order = json.decode<Order>(older)
-  expect json.encode(order) == older
-  expect order.confirmed() == Confirmed { version: 1, quantity: 900 }
-  expect order.figures()
+  var story = resumed(older)
+  expect json.encode(story.order) == older
+  expect story.order.confirmed() == Confirmed { version: 1, quantity: 900 }
+  expect story.order.figures()
     == Figures { done: 200, remaining: 700, possible: 700, maximum: 900, shortfall: 0 }
 
   report = json.decode<Report>(`{"number":3,"news":{"cut":[600,"out of paper"]}}`)
-  expect order.receive(report) == [:cut(900, 600, "out of paper")]
-  expect order.figures().shortfall == 300
+  expect story.receive(report.number, report.news) == ["cut from 900 to 600 (out of paper)"]
+  expect story.order.figures().shortfall == 300
 }
 
 // Later versions have to go on reading this form too.
@@ -187,14 +186,14 @@ const cut_and_stopped = `{"amendments":`
   + `"tally":{"amounts":[[1,30]],"done":30}}`
 
 test "a saved order keeps its cut, its stop and its shortfall" {
-  var order = Order.new(100)
-  for news in [News.progress(30), :cut(60, "no paper"), :stopped("no ink")] {
-    _ = hear(edit order, news)
-  }
+  var story = placed(100)
+  _ = story.receive(1, :progress(30))
+  _ = story.receive(2, :cut(60, "no paper"))
+  _ = story.receive(3, :stopped("no ink"))
 
-  expect json.encode(order) == cut_and_stopped
+  expect json.encode(story.order) == cut_and_stopped
   restored = json.decode<Order>(cut_and_stopped)
-  expect restored == order and restored.figures().shortfall == 70
+  expect restored == story.order and restored.figures().shortfall == 70
 }
 
 test "a saved order that disagrees with its reports about a cut or a stop is refused" {
@@ -254,35 +253,28 @@ test "a saved order whose allowance isn't a quantity is refused" {
   expect json.decode<Order>(text) fails json.Error { .. }
 }
 
-type Few = Int where 1 <= it <= 3
-
-type Step =
-  | resize(Few)
-  | cancel
-  | progress(Few)
-  | correct(Few, Few)
-  | accept(Few)
-  | refuse(Few)
-  | cut(Few)
-  | stop
-
 // Little can happen after a stop, so `can_stop` keeps it out of half the runs.
 test "an order reads back as it was saved, whatever the performer has said" (
-  steps: List<(Step, Bool)>,
+  steps: List<(Step<3>, Bool)>,
   can_stop: Bool,
 ) {
   var order = Order.new(2, allowance: each(0, 1))
   for (step, is_early) in steps {
     if step is :stop and not can_stop { continue }
-    run(edit order, step, is_early)
+    _ = run(edit order, step, is_early) catch Conflict(_) {}
     expect json.decode<Order>(json.encode(order)) == order
   }
 }
 
-test "a saved order that has lost a field is refused" (steps: List<(Step, Bool)>, can_stop: Bool) {
+test "a saved order that has lost a field is refused" (
+  steps: List<(Step<3>, Bool)>,
+  can_stop: Bool,
+) {
   var order = Order.new(2, allowance: each(0, 1))
   for (step, is_early) in steps {
-    if can_stop or step is not :stop { run(edit order, step, is_early) }
+    if can_stop or step is not :stop {
+      _ = run(edit order, step, is_early) catch Conflict(_) {}
+    }
   }
 
   text = json.encode(order)
@@ -296,24 +288,6 @@ test "a saved order that has lost a field is refused" (steps: List<(Step, Bool)>
     // A reader skips a field whose name it doesn't know.
     expect json.decode<Order>("{text[..at]}_lost{text[at..]}") fails json.Error { .. }
   }
-}
-
-fn run(edit order: Order, step: Step, is_early: Bool) {
-  number = order.next_report() + if is_early { 1 } else { 0 }
-  _ = match step {
-    :resize(total) => order.ask(:resize(total))
-    :cancel => order.ask(:cancel)
-    :progress(amount) => offer(edit order, number, :progress(amount))
-    :correct(of, amount) => offer(edit order, number, :correction(of, amount))
-    :accept(id) => offer(edit order, number, :accepted(id))
-    :refuse(id) => offer(edit order, number, :refused(id, "no"))
-    :cut(total) => offer(edit order, number, :cut(total, "no paper"))
-    :stop => offer(edit order, number, :stopped("no ink"))
-  }
-}
-
-fn offer(edit order: Order, number: Int, news: News) -> List<Event> {
-  order.receive(Report { number, news }) catch _ { [] }
 }
 
 test "messages travel as JSON, and their numbers are checked" {
@@ -331,7 +305,10 @@ test "messages travel as JSON, and their numbers are checked" {
 // Callers save events too, so a later version has to go on reading these forms.
 test "each kind of event keeps its form in JSON" {
   (event, text): (Event, Str) = each(
-    (sent(3, based_on: 1, :cancel), `{"send":{"id":3,"based_on":1,"change":"cancel"}}`),
+    (
+      :send(Request { id: 3, based_on: 1, change: :cancel }),
+      `{"send":{"id":3,"based_on":1,"change":"cancel"}}`,
+    ),
     (:ended(:resize(50), :too_late), `{"ended":[{"resize":50},"too_late"]}`),
     (:overrun(Int.max_value()), `{"overrun":9223372036854775807}`),
     (:missing(2), `{"missing":2}`),

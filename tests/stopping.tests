@@ -1,12 +1,12 @@
 // The performer ends an order by itself.
 
-import amend { Confirmed, Figures, News, Order }
-import ./helpers { Story }
+import amend { Confirmed, Figures, News }
+import ./helpers { placed }
 
 fn stop() -> News { :stopped("press broke") }
 
 test "a stop ends the order and every change, for good" {
-  var story = Story { order: Order.new(1000), is_restarted: each(false, true) }
+  var story = placed(1000)
   _ = story.receive(1, :progress(600))
   expect story.ask(:resize(1200)) == ["send request 1 on version 0: resize to 1200"]
   expect story.ask(:cancel) == ["send request 2 on version 0: cancel"]
@@ -39,7 +39,7 @@ test "a stop ends the order and every change, for good" {
 }
 
 test "a stop ends a cancellation that's waiting for its second try" {
-  var story = Story { order: Order.new(100), is_restarted: each(false, true) }
+  var story = placed(100)
   _ = story.ask(:resize(500))
   _ = story.ask(:cancel)
   expect story.receive(1, :refused(2, "busy")) == []
@@ -49,7 +49,7 @@ test "a stop ends a cancellation that's waiting for its second try" {
 }
 
 test "a stop waits its turn, and ends even a finished order" {
-  var story = Story { order: Order.new(1000), is_restarted: each(false, true) }
+  var story = placed(1000)
   expect story.receive(2, :stopped("finished")) == ["report 1 is missing"]
   expect not story.order.confirmed().is_stopped and story.order.figures().maximum == 1000
   expect story.receive(1, :progress(1000)) == ["stopped, 0 short (finished)"]
@@ -59,7 +59,7 @@ test "a stop waits its turn, and ends even a finished order" {
 }
 
 test "a canceled order isn't stopped as well" {
-  var story = Story { order: Order.new(1000), is_restarted: each(false, true) }
+  var story = placed(1000)
   _ = story.receive(1, :progress(300))
   _ = story.receive(2, :cut(250, "out of paper"))
   _ = story.receive(3, :correction(1, 100))
@@ -71,7 +71,7 @@ test "a canceled order isn't stopped as well" {
 }
 
 test "after a stop, a cut or another stop only uses up its number" {
-  var story = Story { order: Order.new(1000), is_restarted: each(false, true) }
+  var story = placed(1000)
   _ = story.receive(1, stop())
   expect story.receive(1, stop()) == []
   expect story.receive(2, each(stop(), :cut(10, "no ink"), :cut(2000, "no ink"))) == []
@@ -80,7 +80,7 @@ test "after a stop, a cut or another stop only uses up its number" {
 }
 
 test "a stop's shortfall includes an earlier cut's, and any more work is an overrun" {
-  var story = Story { order: Order.new(1000), is_restarted: each(false, true) }
+  var story = placed(1000)
   _ = story.receive(1, :progress(200))
   _ = story.receive(2, :cut(600, "out of paper"))
   expect story.receive(3, stop()) == ["stopped, 800 short (press broke)"]
@@ -92,7 +92,7 @@ test "a stop's shortfall includes an earlier cut's, and any more work is an over
 }
 
 test "a stop among other reports ends the changes before the next is taken, and sends none" {
-  var story = Story { order: Order.new(100), is_restarted: each(false, true) }
+  var story = placed(100)
   _ = story.ask(:resize(90))
   _ = story.ask(:resize(80))
   _ = story.receive(2, stop())
