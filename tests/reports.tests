@@ -1,3 +1,5 @@
+// The performer's reports are counted, in whatever order they arrive.
+
 import amend { Conflict, News, Report }
 import json
 import ./helpers { placed }

@@ -1,3 +1,5 @@
+// The customer shrinks or increases an order.
+
 import amend { Confirmed, Figures, Request }
 import ./helpers { placed }
 
@@ -85,4 +87,60 @@ test "an answer that fits no request changes nothing" {
   expect story.receive(5, :accepted(3))
     == ["can't use report 5: it answers a request that was never sent"]
   expect story.order.confirmed() == Confirmed { version: 1, quantity: 90 }
+}
+
+// When a resize is too late.
+
+test "a shrink is too late once the work has passed it, but not when it has just reached it" {
+  var story = placed(100)
+  _ = story.receive(1, :progress(60))
+  expect story.ask(:resize(59)) == ["resize to 59: too late"]
+  expect story.order.figures().maximum == 100
+  expect story.ask(:resize(60)) == ["send request 1 on version 0: resize to 60"]
+}
+
+test "a waiting shrink ends as soon as the work passes it" {
+  var story = placed(100)
+  _ = story.ask(:resize(90))
+  _ = story.ask(:resize(50))
+  expect story.receive(1, :progress(60)) == ["resize to 50: too late"]
+}
+
+test "a resize that's too late still replaces an unsent resize" {
+  (unanswered, maximum) = each((90, 100), (200, 200))
+  is_progress_first = each(false, true)
+  var story = placed(100)
+  if is_progress_first { _ = story.receive(1, :progress(60)) }
+  _ = story.ask(:resize(unanswered))
+  _ = story.ask(:resize(500))
+  if not is_progress_first { _ = story.receive(1, :progress(60)) }
+  expect story.ask(:resize(50))
+    == ["resize to 500: replaced before it was sent", "resize to 50: too late"]
+  expect story.order.figures().maximum == maximum
+}
+
+test "a request that the work overtook is recognized, whatever reason the performer gives" {
+  var story = placed(100)
+  change: amend.Change = each(:resize(50), :cancel)
+  _ = story.ask(change)
+  expect story.receive(1, :progress(100)) == []
+  expect story.receive(2, :refused(1, "error 17")) == ["{change}: too late"]
+}
+
+test "a shrink that's accepted after the work has passed it erases nothing" {
+  var story = placed(100)
+  _ = story.ask(:resize(50))
+  _ = story.receive(1, :progress(60))
+  expect story.receive(2, :accepted(1))
+    == ["resize to 50: accepted, but 10 too many were already done"]
+  expect story.order.figures() == Figures { done: 60, remaining: 0, possible: 0, maximum: 60 }
+}
+
+test "a waiting shrink is judged after all the reports that are ready" {
+  var story = placed(100)
+  _ = story.ask(:resize(90))
+  _ = story.ask(:resize(50))
+  _ = story.receive(2, :accepted(1))
+  _ = story.receive(3, :correction(1, 6))
+  expect story.receive(1, :progress(60)).last() == "send request 2 on version 1: resize to 50"
 }
