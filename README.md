@@ -304,7 +304,7 @@ order as it was read, and reading can't notice an edit that still adds up, such 
 - That the JSON text of an order or a message reads back as it was written, and that it and an
   event's keep their form.
 - That another project can save events beside an order, and that the example under "Restarts" loses
-  none in simulated crashes and disk failures (test/restarting.sh).
+  none in simulated crashes and disk failures (test/importing.sh).
 - That a saved order that has lost a field is refused. The exceptions are `unsent`, `premature` and
   `allowance`, which undamaged saves can lack too.
 - That a save from before there were cuts, stops or allowances still reads, with a shortfall and an

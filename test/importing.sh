@@ -17,21 +17,26 @@ prints() {
   diff -u - printed
 }
 
-# Each of README.md's examples says in comments what the lines of its `main` print.
-awk '/^```$/ { file = "" } file { print > file } /^```stet$/ { file = "example" (++n) ".stet" }' \
-  "$package/README.md"
-for example in example*.stet; do
+# Each of README.md's examples goes in a file that's named for its section, and says in comments what
+# the lines of its `main` print.
+awk '/^#/ { section = tolower($2) } /^```$/ { file = "" } file { print > file }
+  /^```stet$/ { file = "example_" section ".stet" }' "$package/README.md"
+for example in example_*.stet; do
   sed -n 's|.*)  // ||p' "$example" > promised
   test -s promised
   prints "$example" < promised
 done
 
 # What else README.md says that a caller can do: print, compare, check a quantity and use JSON.
-cat > rest.stet <<'END'
+cat > calls.stet <<'END'
 import json { Json }
 import local/amend { Confirmed, Conflict, Figures, Flaw, Order, Outcome, Quantity, Report, Request }
 
 data Status is Json { confirmed: Confirmed }
+
+fn check(name: Str, is_right: Bool) {
+  if not is_right { Console.print("wrong: {name}") }
+}
 
 fn main() {
   var order = Order.new(Quantity.of(100) else panic("100 is a quantity"))
@@ -42,53 +47,30 @@ fn main() {
     Console.print("{conflict}")
   }
 
-  checks = [
-    Quantity.of(-1) is none,
-    json.decode<Order>(json.encode(order)) == order,
-    json.decode<Request>(json.encode(order.unanswered()[0])).change == :resize(90),
-    order.confirmed() == Confirmed { version: 0, quantity: 100 },
-    json.encode(Status { confirmed: order.confirmed() })
-      == `{"confirmed":{"version":0,"quantity":100,"is_canceled":false}}`,
-    order.figures() == Figures { done: 30, remaining: 70, possible: 70, maximum: 100 },
-    order.unsent() == :resize(80),
-    order.next_report() == 2,
-    order.held_up_by() is none,
-    order.allowance() == 0,
-    json.decode<Order>(json.encode(Order.new(100, allowance: 5))).allowance() == 5,
-  ]
+  check("Quantity.of", Quantity.of(-1) is none)
+  check("confirmed", order.confirmed() == Confirmed { version: 0, quantity: 100 })
+  figures = Figures { done: 30, remaining: 70, possible: 70, maximum: 100 }
+  check("figures", order.figures() == figures)
+  check("unsent", order.unsent() == :resize(80))
+  check("next_report", order.next_report() == 2)
+  check("held_up_by", order.held_up_by() is none)
+  check("allowance", order.allowance() == 0)
 
-  Console.print("{checks.count(is_right => not is_right)} wrong")
+  check("an order in JSON", json.decode<Order>(json.encode(order)) == order)
+  with_overs = json.encode(Order.new(100, allowance: 5))
+  check("an allowance in JSON", json.decode<Order>(with_overs).allowance() == 5)
+  request = json.encode(order.unanswered()[0])
+  check("a request in JSON", json.decode<Request>(request).change == :resize(90))
+  status = `{"confirmed":{"version":0,"quantity":100,"is_canceled":false}}`
+  check("Confirmed in JSON", json.encode(Status { confirmed: order.confirmed() }) == status)
+
   Console.print("{Outcome.overshot(5)}; {Flaw.no_such_request}")
 }
 END
 
-prints rest.stet <<'END'
+prints calls.stet <<'END'
 report 1 differs from an earlier report with that number
-0 wrong
 accepted, but 5 too many were already done; it answers a request that was never sent
-END
-
-# A caller can log what happens.
-cat > logging.stet <<'END'
-import local/amend { News, Order, Report }
-
-fn main() {
-  var order = Order.new(100)
-  _ = order.ask(:resize(500))
-  _ = order.ask(:cancel)
-  for at, news in [News.refused(2, "busy"), :accepted(1)] {
-    report = Report { number: at + 1, news }
-    Console.print("{report}")
-    for event in order.receive(report) { Console.print("{event}") }
-  }
-}
-END
-
-prints logging.stet <<'END'
-report 1: request 2 refused (busy)
-report 2: request 1 accepted
-resize to 500: accepted
-send request 3 on version 1: cancel
 END
 
 # Every kind of report and event prints as words, and a report is still stored as its parts.
@@ -110,6 +92,7 @@ fn main() {
 
   events: List<Event> = [
     :send(Request { id: 3, based_on: 1, change: :cancel }),
+    :ended(:resize(500), :accepted),
     :ended(:resize(50), :too_late),
     :overrun(5),
     :missing(2),
@@ -137,6 +120,7 @@ cut to 60 (no paper); report 4: cut to 60 (no paper)
 stopped (no ink); report 4: stopped (no ink)
 {"news":{"stopped":"no ink"},"report":{"number":4,"news":{"stopped":"no ink"}}}
 send request 3 on version 1: cancel
+resize to 500: accepted
 resize to 50: too late
 overran by 5
 report 2 is missing
@@ -182,3 +166,67 @@ report 3: cut to 600 (out of paper)
 cut from 900 to 600 (out of paper)
 300 short
 END
+
+# A call's events can be saved along with the order.
+cat > events.tests <<'END'
+import json { Json }
+import local/amend { Event, Order, Report }
+
+data Saved is Json { order: Order, events: List<Event> }
+
+test "a refused cancellation is saved in one record with its order" {
+  var order = Order.new(1000)
+  _ = order.ask(:cancel)
+  events = order.receive(Report { number: 1, news: :refused(1, "busy") })
+  saved = json.decode<Saved>(json.encode(Saved { order, events }))
+  expect saved.order == order
+  expect saved.events.map(event => "{event}") == ["cancel: refused (busy)"]
+}
+
+test "any event reads back the same, alone or beside an order" (events: List<Event>) {
+  for event in events { expect json.decode<Event>(json.encode(event)) == event }
+
+  saved = Saved { order: Order.new(1000), events }
+  expect json.decode<Saved>(json.encode(saved)) == saved
+}
+END
+
+# README.md's example of a restart is crashed just as it's written.
+cat > example_restarts.tests <<'END'
+import local/amend { News }
+import sim
+import system { FakeDisk, FakeStdout }
+
+with Console = FakeStdout.new(), Fs, Disk, FileInfo, FileControl = FakeDisk.new()
+
+// The performer sends all of its reports again after each restart, the last one first.
+fn hear_all() {
+  var job = Job.open()
+  for at, news in reverse [News.refused(1, "busy"), :progress(1200), :stopped("no ink")] {
+    events = job.order.receive(Report { number: at + 1, news })
+    job.save_and_handle(events)
+  }
+}
+
+test "a crash or a failed save may repeat an event, but loses none" {
+  var job = Job.open()
+  asked = job.order.ask(:cancel)
+  job.save_and_handle(asked)
+
+  simulate(() => sim.with_crashes(() => { hear_all() catch io.Error(_) {} }))
+  Disk.restart(Sim.below(9))
+  hear_all()
+
+  var told = List<Text>()
+  for line in Console.out.utf8_lossy().lines() { told.push_unique(line) }
+  expect told == [
+    "send request 1 on version 0: cancel",
+    "report 1 is missing",
+    "cancel: refused (busy)",
+    "overran by 200",
+    "stopped, 0 short (no ink)",
+  ]
+}
+END
+
+stet test --thorough events.tests example_restarts.tests
