@@ -1,12 +1,14 @@
 # amend
 
-A Stet package for changing an order that someone else is already carrying out. A print run, a
-delivery or a batch job keeps going while your request to shrink or cancel it is on its way. You give
-an `Order` your changes and the performer's numbered reports. It tells you what to send, how each
-change ended, what's confirmed, and the most that could still happen. It does no input or output.
+This Stet package helps you change an order that someone else, the *performer*, is already carrying
+out. A print run, a delivery or a batch job keeps going while your request to shrink or cancel it is
+on its way. You give an `Order` your changes and the performer's numbered reports. It tells you what
+to send, how each change ended, what's confirmed, and the most that could still happen. It does no
+input or output.
 
-Add it with `stet add PATH/TO/THIS/FOLDER local/amend`. To see a longer story, run
-`stet run demo/main.stet` here.
+## Example
+Add the package with `stet add PATH/TO/THIS/FOLDER local/amend`, and run this. The comments show
+what it prints. For a longer story, run `stet run demo/main.stet` in this folder.
 
 ```stet
 import local/amend { Event, Order, Report }
@@ -46,41 +48,52 @@ fn main() {
 | `Order.new(quantity, allowance)` | Starts to track an order that the performer has agreed to. The allowance for overs is 0 if you leave it out. |
 | `ask(change)` | Asks for `:resize(total)` or `:cancel`, and returns events. The total includes the work that's done. |
 | `receive(report)` | Takes in a report, and returns events. It fails with `Conflict`, and changes nothing, if a different report had the same number. |
-| `figures()` | `done`, what's `remaining` of the confirmed order, what's still `possible` however your changes turn out, overs included, the `maximum`, which is `done + possible`, and the `shortfall` that a cut or a stop has left. |
-| `confirmed()` | The version that the performer last accepted, the quantity after any cut, and whether you canceled the order (`is_canceled`) or the performer stopped it (`is_stopped`). It's never both. |
-| `allowance()` | The allowance that the order was placed with. |
-| `unanswered()` | The requests to send again after a timeout or a restart. |
-| `unsent()` | The change that's waiting for an earlier one to be answered. |
-| `next_report()` | The first report that hasn't arrived. The figures cover all those before it. |
-| `held_up_by()` | That same report if a later one has arrived and is waiting for it, and otherwise none. |
+| `figures()` | Gives what's `done`, what's `remaining` of the confirmed order, what's still `possible` however your sent and unsent changes turn out, the `maximum` (`done + possible`), and the `shortfall` from a cut or a stop. |
+| `confirmed()` | Gives the last accepted `version`, the `quantity`, and whether you canceled the order (`is_canceled`) or the performer stopped it (`is_stopped`). Until one of those, it's *open*. |
+| `allowance()` | Gives the allowance that the order was placed with. |
+| `unanswered()` | Gives the requests that the performer has yet to answer. |
+| `unsent()` | Gives the change that's waiting for an earlier one to be answered. |
+| `next_report()` | Gives the first report that hasn't arrived. The figures cover just those before it. |
+| `held_up_by()` | Gives that same report if a later one is waiting for it, and otherwise none. |
 
-Quantities are whole numbers from 0 up. Check one from outside with `Quantity.of(n)`, or read it as
-JSON. `Order`, `Event`, `Request` and `Report` all work with `json.encode` and `json.decode`. Events,
-reports, news, changes, outcomes and flaws print as plain words, such as `report 4: progress of 30`.
-An order keeps its reports, so it grows with them, but a call takes no longer for that. Reading a
-saved order recounts them, and fails if the work done doesn't match.
+Quantities are whole numbers from 0 up. **Making a quantity, a report number or a request id that's
+out of range panics,** so check one from outside, as with `Quantity.of(n)`, or read it as JSON.
+`Order`, `Event`, `Request` and `Report` work with `json.encode` and `json.decode`. Events and
+reports print as plain words, such as `report 4: progress of 30`, and so do their parts.
 
-One resize is sent at a time. Later changes wait, and only the newest is kept. A cancellation doesn't
-wait for a resize. If it's refused while that resize is unanswered, or after that was accepted, it
-gets a second try, whatever the reason given. Until the resize is answered it's the `unsent()`
-change, and can be replaced or become too late. A refusal of the second try is final. A resize that's
-already too late when you ask for it never replaces a cancellation.
+## Changes
+A change waits while an earlier one is unanswered, except that a cancellation doesn't wait for a
+resize. If such a cancellation is refused while the resize is unanswered, or after it was accepted,
+it gets a second try once the resize is answered. **The second try can still be refused,** and
+that's final.
 
-On an open order, an unsent cancellation is too late only if there's nothing to stop: the work done
-is exactly the confirmed quantity plus the allowance, no increase is unanswered, and no report is
-known to be missing. So you can call off overs, and tell a performer that has overrun to stop. That
-includes work that a cut or a shrink has left above the quantity.
-
-Each change ends in one of these ways:
+Only the newest change is kept waiting, so a new one calls off an unsent cancellation or a second
+try. The exception is a resize that's too late when you ask for it, which replaces only an unsent
+resize. **One that becomes too late afterward has still called the cancellation off.**
 
 | Outcome | Meaning |
 |-|-|
 | `:accepted` | The performer confirmed it. |
-| `:overshot(excess)` | The performer confirmed a shrink, but had already done this much more. |
+| `:overshot(excess)` | The performer confirmed a resize, but the work had passed the new total by this much. That can happen to an increase too, and to work within the allowance. |
 | `:refused(reason)` | The performer turned it down. |
-| `:too_late` | The work had passed the new total, nothing was left to cancel, a cancellation was refused after the quantity was done, or the order was canceled or stopped. **A late shrink doesn't stop the order**, so cancel if you want that. |
+| `:too_late` | The work overtook it, or the order ended, as described below. |
 | `:replaced` | A newer change took its place before it was sent, or before its second try. |
 | `:unneeded` | The order was already that way. |
+
+### When a change is too late
+- A resize is too late if the work has passed its total before it's sent, or by the time it's
+  refused. **A late shrink doesn't stop the order,** or an increase that's on its way, so cancel if
+  you want that.
+- An unsent cancellation is too late if the work done is exactly the confirmed quantity plus the
+  allowance, and no increase is unanswered. So you can call off overs, and stop work that's beyond
+  the order.
+- A refused cancellation that isn't due a second try is too late, whatever the reason given, if the
+  work had reached the confirmed quantity and the total of any unanswered resize. So **work may go
+  on after a cancellation is too late.**
+- While a report is known to be missing, the work makes no unsent change too late, since that report
+  may be a correction.
+- Once the order is canceled or stopped, every change that's under way or asked for later is too
+  late, except that canceling a canceled order isn't needed.
 
 ## Restarts
 Save after each `ask` or `receive`, even one that returns no events, since a change that has to wait
@@ -126,17 +139,32 @@ fn main() {
 }
 ```
 
-A repeated `:send` does no harm, since the performer answers a repeated request the same way. A crash
-before the save undoes the whole call, so ask for that change again, or have the performer send its
-reports again from `next_report()` on.
+A crash before the save undoes the whole call, so ask for that change again, or have the performer
+send its reports again from `next_report()` on.
 
 **After a timeout or a restart, check `held_up_by()`,** and ask the performer again for any report
 that it names. A stop may be waiting behind that one, the figures won't show it, and a repeated
-report brings no new `:missing`. Send the `unanswered()` requests again too.
+report brings no new `:missing`. Send the `unanswered()` requests again too, which does no harm.
+
+## What the performer has to do
+- It numbers the order's reports from 1, in the order that things happened, and sends one again if
+  asked. They may arrive in any order, and any number of times.
+- It reports `:progress(amount)` for new work, not a running total. `:correction(number, amount)`
+  replaces the amount of an earlier progress report. No other report can be corrected.
+- It answers each request with `:accepted(id)` or `:refused(id, reason)`, and answers a repeated one
+  the same way. It may refuse one whose `based_on` isn't the id of the last request that it accepted
+  (0 at first).
+- To lower the order, it reports `:cut(total, reason)`, which in JSON is
+  `{"cut":[600,"out of paper"]}`. The total includes the work that's done.
+- To end the order, it reports its last progress and then `:stopped(reason)`, which is
+  `{"stopped":"press broke"}`. From then on, it refuses every request that it hasn't answered.
+- It stays within the confirmed order and its allowance, and does no work after a cancellation or a
+  stop. Any rise beyond that, even by a correction, is counted, and you get an `:overrun` event.
 
 ## Overs
 A press can't stop on an exact copy, so you may have agreed to a few extra, called overs. Give that
-allowance when you place the order. It can be any quantity, and it never changes.
+allowance when you place the order. Requests don't mention it, so agree on it with the performer
+beforehand.
 
 ```stet
 import local/amend { Order, Report }
@@ -153,164 +181,110 @@ fn main() {
 }
 ```
 
-- While the order is open, only a rise in the work done beyond the confirmed quantity plus the
-  allowance is an `:overrun`. After an accepted resize or a cut, that's counted from the new
-  quantity. Once the order is canceled or stopped, any rise is an overrun.
-- **The `maximum` and what's `possible` include the overs** while the order is open, up to the
-  largest Int. To see whether the order is finished, go by `remaining`.
-- Overs count as `done`, but they're never owed, so the allowance adds nothing to `remaining` or the
-  `shortfall`.
-- A cancellation is sent while overs may still come. But if the performer refuses it after the
-  quantity is done, it ends as too late, whatever the reason given.
-- A resize is judged without the allowance, and `:overshot` is counted from the new total.
-- Requests don't mention the allowance, so agree on it with the performer beforehand.
+The allowance can be any quantity, and goes on top of whatever quantity is confirmed, while the
+order is open. Overs count as `done`, but they're never owed, so they add nothing to `remaining` or
+the `shortfall`. **The `maximum` and what's `possible` include them,** up to the largest Int, so go
+by `remaining` to see whether the order is finished.
 
 ## Cuts and stops
-The performer can lower or end an order by itself. Neither changes the version, and once the order
-is canceled or stopped, neither does anything.
+The performer can lower an open order with a *cut*, or end it for good with a *stop*. Neither
+changes the version. After a cut, your requests go on waiting, and a resize that's accepted sets the
+quantity, even above the cut. Unsent and later changes are judged against the lowered quantity, so
+what you meant as a shrink may go out as an increase.
 
-- A **cut** lowers the confirmed quantity, with the event `:cut(from, to, reason)`. Work that's done
-  stays counted. Your requests go on waiting, and a resize that's accepted afterward sets the
-  quantity, even above the cut. Unsent and later changes are judged against the lowered quantity, so
-  what you meant as a shrink may go out as an increase.
-- A **stop** ends the order for good, with the event `:stopped(shortfall, reason)`. Every change
-  that's under way then ends as too late, oldest first, and so does any that you ask for later.
-
-The agreed total is the quantity that you placed, or your last resize that was accepted. The
-`shortfall` is that total less what's done and what remains, and never less than 0. It follows later
-progress and corrections, and is 0 once your cancellation is accepted.
-
-**When you order the rest elsewhere, go by the `maximum`,** and not by the shortfall, since a resize
-of yours may still be accepted. If an order of 1000 is cut to 600 while your resize to 900 is
-unanswered, the shortfall is 400, but as many as 900 may still come.
+The *agreed total* is the quantity that you placed, or your last resize that was accepted. The
+`shortfall` is how much of that is neither done nor remaining, and is 0 once your cancellation is
+accepted. **When you order the rest elsewhere, go by the `maximum`,** and not by the shortfall. If
+an order of 1000 is cut to 600 while your resize to 900 is unanswered, the shortfall is 400, but as
+many as 900 may still come.
 
 ## Limits
+**Changes**
 - Only the quantity can be amended.
-- A newer change calls off an unsent cancellation, or a cancellation's second try, unless it's a
-  resize that's too late when you ask for it. **One that only becomes too late afterward still calls
-  it off,** and while a report is missing, no resize is too late yet. So if your resize ends as too
-  late and you'd rather stop the order, cancel again.
-- A resize that's too late leaves the order running, and doesn't stop an increase that's on its way.
-- The maximum takes the reports so far as right, so a correction can pass it.
-- A correction can reopen a finished order, though never a canceled or stopped one. A change that
-  ended as too late isn't asked for again, even if the correction comes in the same call, so ask
-  again yourself.
-- A saved order that disagrees with its reports is refused, not mended. It carries no checksum.
-- A report may be early by any amount, so a stray number leaves a gap. Until that's filled, each new
-  report brings a `:missing`, and the performer is left to judge what's too late.
+- A resize can be `:unneeded` while a cut is waiting behind a missing report. Ask again after the
+  cut.
+- A cut to more than the confirmed quantity is unusable, so it can't cap an increase that's on its
+  way. The performer has to accept the increase first, and then cut.
+- A cancellation that's replaced before its second try prints as `replaced before it was sent`,
+  although its first try was sent.
 
-## What the performer has to do
-- Number the order's reports from 1, in the order that things happened, and send one again if asked.
-  They may arrive in any order, and any number of times.
-- Report `:progress(amount)` for new work, not a running total. `:correction(number, amount)` replaces
-  the amount of the progress report with that number.
-- Answer each request with `:accepted(id)` or `:refused(id, reason)`, and answer a repeated one the
-  same way. It may refuse one whose `based_on` isn't the id of the last request that it accepted (0
-  at first).
-- To lower the order by itself, report `:cut(total, reason)`, which in JSON is
-  `{"cut":[600,"out of paper"]}`. The total includes the work that's done. One above the confirmed
-  quantity is unusable.
-- To end the order by itself, report `:stopped(reason)`, which is `{"stopped":"press broke"}`.
-  Report the last progress first. From then on, refuse every request that it hasn't answered,
-  including any that arrive later. Neither a cut nor a stop can be corrected.
-- Stay within the confirmed order and its allowance, and treat a cancellation or a stop as final.
-  Anything more, even by a correction, is counted and raises the maximum, and you get an `:overrun`
-  event.
+**Reports**
+- A correction can take the work past the maximum, and can reopen a finished order, though never a
+  canceled or stopped one. A change that ended as too late isn't asked for again, even if the
+  correction comes in the same call, so ask again yourself.
+- A correction never takes back an `:overrun`, so adding those up can count the same work twice.
+- A stray report number leaves a gap, and each new report brings a `:missing` until that's filled.
+  The stray report can't be withdrawn. It's acted on when its turn comes, even if it's a stop, and
+  the real one fails with `Conflict`.
+- A report that can't be read, such as one with a negative amount, holds up those after it. To pass
+  over it, give the order `:progress(0)` under its number.
+- A performer's reason is printed as it came, so one with a line break can look like a second event.
+
+**Saves**
+- An order keeps every report. A call takes no longer for that, but saving and reading do. Saving
+  after each of 20,000 reports takes about 6 seconds in all, and after each of 100,000, 3 minutes.
+- An `Order` can't go in a `Bytes` record or a row of Stet's store, so keep its JSON text there.
+- **Never go back to an older save,** as a restored backup or a second writer would. Request ids are
+  then used again, so an answer to an old request can show a running order as canceled.
+- A save is refused, and not mended, if it disagrees with its own reports and requests, or has lost
+  a field that it needs. But it has no checksum, so **an edit that still adds up isn't noticed.**
+  That includes a different quantity, agreed total or allowance, `is_canceled` set to false, and the
+  loss of an unanswered request, an unsent change, the allowance, or the `premature` field, which
+  marks the answers that arrived before their requests.
+- If your project's saved/ folder records a type that holds an `Order`, `stet check` may ask you to
+  confirm by `stet accept` that a new version of this package reads old saves in the same way. This
+  one does.
 
 ## What's proved
 These hold for every order, including one that was read from JSON, and for any reports, even from a
-performer that breaks the rules above.
+performer that breaks the rules above. claims.stet and proved.stet have the claims.
 
 **The order**
 - The confirmed order changes only by a cut, a stop or an acceptance, and you're told each time.
 - When an unanswered request is accepted, the order becomes just what it asked for. Nothing else
-  changes the version or the agreed total.
-- An answer that arrived before its request was made doesn't count. The request waits for its own.
-- A cut or a stop never raises the order or its maximum, and never changes the work done.
-- A stop ends any order that's still open, once the reports before it have arrived. From then on,
-  nothing is sent, nothing remains, and each change that you ask for is too late.
+  changes the version or the agreed total, and nothing changes the allowance.
+- An answer that arrived before its request was made doesn't count.
+- A cut or a stop never raises the order or its maximum.
+- A stop ends an open order once the reports before it have arrived. From then on, nothing is sent
+  and nothing remains.
 
 **The figures**
 - `done` is the sum of the progress reports up to the first that's missing, each at its last
-  corrected amount, in whatever order they arrived. An amount that would take the sum past the
-  largest Int is passed over.
-- A repeated report changes nothing.
-- `held_up_by()` is the first missing report if any later one has arrived, and otherwise none.
-- Only a correction lowers `done`. Asking for a change never does, and nor does an answer.
-- The work done never passes a maximum that you were given by more than the overruns that you're told
-  of afterward. That holds until you ask for a total that, with the allowance, is above that maximum.
-- On an open order, an overrun is exactly the rise in the work done beyond the confirmed quantity
-  plus the allowance. On a canceled or stopped one, it's any rise. No call changes the allowance.
+  corrected amount, however often and in whatever order they arrived. An amount that would take the
+  sum past the largest Int is passed over. Only a correction lowers it.
+- The work done never passes a maximum that you were given by more than the overruns that you're
+  told of afterward. That holds until you ask for a total that, with the allowance, is above that
+  maximum.
+- An overrun is exactly the rise in the work done beyond what the performer has to stay within.
 - Unless your cancellation was accepted, `done`, `remaining` and `shortfall` add up to the agreed
-  total, or to `done` if that's more. Once it's accepted, the shortfall is 0.
+  total, or to `done` if that's more.
+- `held_up_by()` names a report just if a later one is waiting for it.
 
 **Your changes**
 - Each request gets the next id, and builds on the version that's confirmed when it's made.
-- Only the newest change that's under way is sent. It waits only behind an unanswered request.
-- A resize that's too late when you ask for it never calls off a cancellation. It changes nothing,
-  except that it replaces an unsent resize.
-- Every change is either still under way, or you've been told just once how it ended, with the
-  outcome in the table above.
-- On an open order, a resize is called too late only if the work had passed its total.
-- On an open order, an unsent cancellation never ends as too late while more work is allowed, or
-  while the work is beyond what's allowed. A refusal ends a cancellation as too late only if the
-  quantity was done. So **work may go on after a cancellation is too late**: the performer may have
-  refused to stop its overs or an overrun, and a correction can reopen the order, even in the same
-  call.
-- An unsent resize that the work has passed, or an unsent cancellation with nothing to stop, is too
-  late as soon as no report is known to be missing.
-- A request that's refused after the work overtook it ends as too late, unless it's due a second
-  try.
-- A cancellation gets a second try if it's refused while an earlier resize is unanswered, or after
-  that resize was accepted. The try goes out once the resize is answered. It's called off only if a
-  newer change is waiting at the refusal or replaces it afterward, the performer stops, or the
-  cancellation becomes too late. **The second try can still be refused,** and that's final.
+- Every change is either still under way, or you've been told just once how it ended.
+- Changes wait, are replaced, get a second try and end as too late as "Changes" says.
 - Once you cancel, at most two cancellations are sent before you cancel again.
 
 **The calls**
-- `ask` and `receive` return just the events that the exact rules in core/rulebook.stet call for,
-  including `:missing` and `:unusable`.
-- They always finish, and no call panics. But making a `Quantity`, a report number or a request id
-  from a number that's out of range does panic, so check one from outside first.
-- The checks on a saved order refuse none that this version could have saved. That its JSON text
-  reads back, and that older saves do, is only tested.
+- `ask` and `receive` return just the events that the exact rules in core/rulebook.stet call for.
+  They always finish, and no call panics.
+- The checks on a saved order refuse none that this version could have saved.
 - Every event reads back from its JSON text as the same event.
 
-**Where the proofs stop.** They can't show that the performer's reports are true, or that you pass on
-the requests and save the order and its events. A mistaken answer that arrives after its request was
-made looks just like a real one. Nor can they show that a save is undamaged. The rules hold for the
-order as it was read, and reading can't notice an edit that still adds up, such as:
-
-- a different quantity, agreed total or allowance, or a lost allowance, which reads as 0
-- `is_canceled` set to false
-- an unsent change or an unanswered request that's been taken out
-- a lost `premature` field, which can let an answer count although it arrived before its request
-
-## What's checked at run time
-- A `Quantity`, a report number or a request id from outside has to be in range.
-- A saved order is refused unless `done` and each amount match a recount of its reports, its next
-  report isn't among those that are waiting, a report accepted its confirmed version, its requests fit
-  together, and any unsent change has a reason to wait. It has to be stopped just if its reports
-  have a stop and it isn't canceled, and to record its agreed total just if they have a cut. A
-  quantity below that total has to be one that a report cut it to.
+The proofs can't show that a save is undamaged, that the performer's reports are true, or that you
+pass on the requests and save the order. A mistaken answer that arrives after its request was made
+looks just like a real one.
 
 ## What's only tested
-- That some outcome really reaches the maximum, against a search of all the outcomes.
-- That the figures match a simulated performer's own, over links that lose, repeat and reorder
-  messages, with and without cuts, stops and overs, and that every change ends once the links
-  recover.
-- That an order with an allowance has the same events and figures as one without, apart from its
-  overruns, its maximum, what's possible and when an unsent cancellation is too late.
-- That the JSON text of an order or a message reads back as it was written, and that it and an
-  event's keep their form.
-- That another project can save events beside an order, and that the example under "Restarts" loses
-  none in simulated crashes and disk failures (test/importing.sh).
-- That a saved order that has lost a field is refused. The exceptions are `unsent`, `premature` and
-  `allowance`, which undamaged saves can lack too.
-- That a save from before there were cuts, stops or allowances still reads, with a shortfall and an
-  allowance of 0, and that an order with no allowance is saved as it was then.
-- That another project can add the package, and that the examples above print what they say
-  (test/importing.sh). That also checks the words for each kind of event and report, and samples
-  those for outcomes and flaws.
-- Speed: test/long_order.stet takes one order through 1.6 million reports, and saves and reads it
-  twice, in about a second.
+- Some outcome really reaches the maximum.
+- The figures match a simulated performer's own, over links that lose, repeat and reorder messages,
+  and every change ends once the links recover.
+- An allowance changes only the overruns, the maximum, what's possible and when an unsent
+  cancellation is too late.
+- The JSON text of an order or a message reads back as it was written, and it and an event's keep
+  their form. Older saves still read, and damaged ones are refused as "Limits" says.
+- Another project can add the package, the examples above print what they say, and the one under
+  "Restarts" loses no event in simulated crashes and disk failures.
+- Events and reports print as the right words.
+- One order goes through 1.6 million reports, and is saved and read twice, in about a second.

@@ -17,8 +17,8 @@ prints() {
   diff -u - printed
 }
 
-# Each of README.md's examples goes in a file that's named for its section, and says in comments what
-# the lines of its `main` print.
+# Each of README.md's examples goes in a file that's named for its section, and says in comments
+# what the lines of its `main` print.
 awk '/^#/ { section = tolower($2) } /^```$/ { file = "" } file { print > file }
   /^```stet$/ { file = "example_" section ".stet" }' "$package/README.md"
 for example in example_*.stet; do
