@@ -40,6 +40,7 @@ proof fn agreement_lasts(stage: Stage, report: Report) {
 
   claim stage.after(report).keeps_agreement()
 
+  // README.md relies on this lemma too, so keep it even if this proof stops needing it.
   acceptance_is_exact(stage, report)
 }
 

@@ -1,6 +1,6 @@
-// How the claims in claims.stet are proved. There's one way, in two halves. The code is proved to
-// follow core/rulebook.stet, and nothing more. Then the rulebook is proved to keep each promise,
-// here and in the files beside this one.
+// How the claims on `receive` are proved. There's one way, in two halves. `apply_ready` and `apply`
+// are proved to follow core/rulebook.stet, and know of no promise. Then the rulebook is proved to
+// keep each promise, here and in the files beside this one.
 //
 // A promise about `ask` needs only its claim, since `ask` has no loop. For one about `receive`:
 // 1. Write it in claims.stet, and claim it of `receive` and of `receive_keeps_promises` below.

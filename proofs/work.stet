@@ -44,6 +44,7 @@ proof fn overruns_add_up(stage: Stage, report: Report) {
 
   claim stage.after(report).tells_of_overruns()
 
+  // README.md relies on this lemma too, so keep it even if this proof stops needing it.
   overrun_is_exact(stage, report)
 }
 
